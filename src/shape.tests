@@ -1,0 +1,15 @@
+expect Shape.parse("##.\n.##\n").drawing() == "##.\n.##\n"
+expect Shape.parse(".#\n##").anchor() == Square { row: 0, column: 1 }
+expect Shape.parse("") fails :no_squares
+expect Shape.parse("..\n  \n") fails :no_squares
+expect Shape.parse("##\n#x\n") fails :unknown_symbol(2, 2)
+
+test "margins, spaces, ragged lines and CR LF don't change a shape" {
+  expect Shape.parse("\r\n...\r\n  # #..\r\n  ###\r\n  #\r\n\r\n").drawing() == "#.#\n###\n#..\n"
+}
+
+test "a drawing reads back as the same shape" (places: List<(i8, i8)>) {
+  shape = Shape.of(places.map(((row, column)) => Square { row, column })) else return
+  expect shape.size() == Set.of(places).size
+  expect Shape.parse(shape.drawing()).squares.keys() == shape.squares.keys()
+}
