@@ -1,0 +1,25 @@
+import ./shape { Shape }
+
+fn turned(drawing: Str, turn: Turn) -> Text {
+  squares = Shape.parse(drawing).squares.map(square => turn.apply(square))
+  (Shape.of(squares) else panic("turning loses no square")).drawing()
+}
+
+test "each turn does what its name says" {
+  flag = "###\n#..\n"
+  expect turned(flag, :unturned) == flag
+  expect turned(flag, :clockwise) == "##\n.#\n.#\n"
+  expect turned(flag, :counterclockwise) == "#.\n#.\n##\n"
+  expect turned(flag, :half_turn) == "..#\n###\n"
+  expect turned(flag, :left_to_right) == "###\n..#\n"
+  expect turned(flag, :top_to_bottom) == "#..\n###\n"
+  expect turned(flag, :falling_diagonal) == "##\n#.\n#.\n"
+  expect turned(flag, :rising_diagonal) == ".#\n.#\n##\n"
+}
+
+test "a movement goes between its two squares" (turn: Turn, start: (i8, i8), end: (i8, i8)) {
+  from = Square { row: start.0, column: start.1 }
+  to = Square { row: end.0, column: end.1 }
+  movement = Movement.between(from, to, turn)
+  expect movement.apply(from) == to and movement.undo(to) == from
+}
