@@ -1,0 +1,64 @@
+// A set of squares that is connected through edges, because it can only grow across one.
+import ./grid { Square }
+import ./movement { Movement }
+
+// Each square after the first touches an earlier one. The squares of any connected set can be
+// listed in this way, starting from any of them.
+pub spec fn is_connected(squares: [Square]) -> Bool {
+  every i in 1..squares.size {
+    any j in 0..i { squares[i].touches(squares[j]) }
+  }
+}
+
+pub type Piece { pub readonly squares: Set<Square> }
+  claim @squares.size > 0 and is_connected(@squares.keys())
+
+pub fn Piece.new(start: Square) -> Piece {
+  claim result.squares.keys() == [start]
+
+  var squares = Set<Square>()
+  squares.add(start)
+  Piece { squares }
+}
+
+pub fn Piece.size(self) -> Int { @squares.size }
+
+pub fn Piece.has(self, square: Square) -> Bool { @squares.has(square) }
+
+// Adds a square if it's new and touches the piece, and returns whether it did.
+pub fn Piece.attach(edit self, square: Square) -> Bool {
+  claim result
+    == (not (old @squares).has(square) and any own in old @squares { square.touches(own) })
+  claim @squares.keys()
+    == if result { (old @squares).keys() + [square] } else { (old @squares).keys() }
+
+  if @has(square) or not square.neighbors().any(neighbor => @has(neighbor)) { return false }
+  proof stays_connected(@squares.keys(), square)
+  @squares.add(square)
+  true
+}
+
+proof fn stays_connected(squares: [Square], added: Square) {
+  require is_connected(squares), any square in squares { added.touches(square) }
+  claim is_connected(squares + [added])
+}
+
+// Whether the piece can take this square and still not overlap its twin, which is the piece after
+// the movement.
+pub fn Piece.has_room_for(self, square: Square, movement: Movement) -> Bool {
+  twin = movement.apply(square)
+  twin != square and not @has(twin) and not @has(movement.undo(square))
+}
+
+// Spreads over as many of the `allowed` squares as it can, nearest first, without overlapping its
+// twin.
+pub fn Piece.spread(edit self, allowed: Set<Square>, movement: Movement) {
+  var done = 0
+  while done < @squares.size {
+    for neighbor in @squares.key_at(done).neighbors() {
+      if allowed.has(neighbor) and @has_room_for(neighbor, movement) { _ = @attach(neighbor) }
+    }
+
+    done += 1
+  }
+}
