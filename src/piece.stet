@@ -25,6 +25,13 @@ pub fn Piece.size(self) -> Int { @squares.size }
 
 pub fn Piece.has(self, square: Square) -> Bool { @squares.has(square) }
 
+// Whether a square touches one of the piece's.
+pub fn Piece.borders(self, square: Square) -> Bool {
+  claim result == any own in @squares { square.touches(own) }
+
+  square.neighbors().any(neighbor => @has(neighbor))
+}
+
 // Adds a square if it's new and touches the piece, and returns whether it did.
 pub fn Piece.attach(edit self, square: Square) -> Bool {
   claim result
@@ -32,7 +39,7 @@ pub fn Piece.attach(edit self, square: Square) -> Bool {
   claim @squares.keys()
     == if result { (old @squares).keys() + [square] } else { (old @squares).keys() }
 
-  if @has(square) or not square.neighbors().any(neighbor => @has(neighbor)) { return false }
+  if @has(square) or not @borders(square) { return false }
   proof stays_connected(@squares.keys(), square)
   @squares.add(square)
   true
