@@ -70,3 +70,11 @@ pub fn Movement.undo(self, square: Square) -> Square {
 
   @turn.reverse().apply(Square { row: square.row - @down, column: square.column - @right })
 }
+
+// Whether doing the movement twice brings every square back, as with a half turn or a mirror.
+pub fn Movement.is_own_reverse(self) -> Bool { @reverse() == self }
+
+pub fn Movement.reverse(self) -> Movement {
+  origin = Square { row: 0, column: 0 }
+  Movement.between(@apply(origin), origin, @turn.reverse())
+}

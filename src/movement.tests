@@ -23,3 +23,14 @@ test "a movement goes between its two squares" (turn: Turn, start: (i8, i8), end
   movement = Movement.between(from, to, turn)
   expect movement.apply(from) == to and movement.undo(to) == from
 }
+
+test "the reverse undoes a movement" (turn: Turn, down: i8, right: i8, row: i8, column: i8) {
+  movement = Movement { turn, down, right }
+  square = Square { row, column }
+  expect movement.reverse().apply(movement.apply(square)) == square
+}
+
+expect Movement { turn: :half_turn, down: 3, right: 4 }.is_own_reverse()
+expect Movement { turn: :left_to_right, down: 0, right: 4 }.is_own_reverse()
+expect not Movement { turn: :left_to_right, down: 1, right: 4 }.is_own_reverse()
+expect not Movement { turn: :clockwise, down: 0, right: 0 }.is_own_reverse()
