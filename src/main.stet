@@ -2,14 +2,21 @@
 import cli
 import io
 import system
+import ./report
 import ./shape { Shape }
+import ./solver
 
 // Makes and solves puzzles in which a shape is cut into two identical, connected pieces.
 // Draw a shape with # for each square, and a period or a space for each gap.
 type Command =
-  | solve(file: cli.FileOrDash?)  // solve the shape in a file, or on standard input
+  | solve(file: cli.FileOrDash?, SolveOptions)  // solve the shape in a file, or on standard input
+
+data SolveOptions {
+  max: solver.Limit = 10,  // the most solutions to show
+}
 
 Command is cli.Cli
+SolveOptions is cli.Cli { max as "--max N" }
 
 // Why a command ended without its answer.
 type Failure { exit_code: u8, message: Text }
@@ -33,13 +40,17 @@ fn print(text: Str) {
   }
 }
 
-// Returns the exit code.
+// Returns the exit code, which is 1 if the shape can't be cut.
+fn solve(shape: Shape, options: SolveOptions) -> u8 {
+  solutions = solver.solve(shape, options.max)
+  print(report.of_solutions(shape, solutions))
+  if solutions.cuts.is_empty() { 1 } else { 0 }
+}
+
 fn run(command: Command) -> u8 {
   match command {
-    :solve(file) => print(read_shape(file).drawing())
+    :solve(file, options) => solve(read_shape(file), options)
   }
-
-  0
 }
 
 fn main() -> u8 {

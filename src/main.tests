@@ -27,3 +27,64 @@ test "input that isn't a shape is refused" with scenarios {
       == refusal(2, "line 2, column 2: expected # for a square, or a period or a space for a gap")
   })
 }
+
+fn lines(text: Str) -> CommandResult { CommandResult { stdout: "{text}\n" } }
+
+const hook = "###\n###\n..#\n..#\n"
+
+test "a unique solution is drawn and described" with scenarios {
+  expected = """
+    Unique solution. Every possible movement was checked.
+
+    ┌───────────┐
+    │ A*  A   A │
+    │   ┌───────┤
+    │ A │ B   B*│
+    └───┴───┐   │
+            │ B │
+            │   │
+            │ B │
+            └───┘
+    Give A a quarter turn clockwise, and slide it so that A* lands on B*.
+    """
+  with_tool(() => { expect run_command("solve", input: hook) == lines(expected) })
+}
+
+test "several solutions are all shown" with scenarios {
+  expected = """
+    2 solutions. Every possible movement was checked.
+
+    ┌───┬───┐
+    │ A*│ B*│
+    │   │   │
+    │ A │ B │
+    └───┴───┘
+    Slide A so that A* lands on B*.
+
+    ┌───────┐
+    │ A*  A │
+    ├───────┤
+    │ B*  B │
+    └───────┘
+    Slide A so that A* lands on B*.
+    """
+  with_tool(() => {
+    expect run_command("solve", input: "##\n##") == lines(expected)
+  })
+}
+
+test "showing only one solution doesn't make it unique" with scenarios {
+  with_tool(() => {
+    shown = run_command("solve --max 1", input: "##\n##").stdout
+    expect shown.starts_with("More than 1 solution. Raise --max to see others.\n")
+    expect shown.count("lands on") == 1
+    expect run_command("solve --max 0") == refusal(2, "--max must be at least 1 (see --help)")
+  })
+}
+
+test "a shape that can't be cut exits with 1" with scenarios {
+  stdout = "No solution. Every possible movement was checked.\n"
+  with_tool(() => {
+    expect run_command("solve", input: "###\n.#.") == CommandResult { exit_code: 1, stdout }
+  })
+}

@@ -1,0 +1,63 @@
+// Draws shapes and cuts with box-drawing characters, so that the squares look square.
+import ./cut { Cut }
+import ./grid { Square }
+import ./shape { Shape }
+
+// A wall is drawn wherever two regions meet.
+type Region = outside | piece_a | piece_b
+
+// Draws both pieces, with a star on the anchor and on its twin.
+pub fn of_cut(shape: Shape, cut: Cut) -> Text {
+  starred = [shape.anchor(), cut.movement.apply(shape.anchor())]
+  draw(
+    shape,
+    square => if cut.piece.has(square) { :piece_a } else { :piece_b },
+    square => {
+      letter = if cut.piece.has(square) { "A" } else { "B" }
+      if starred.has(square) { "{letter}*" } else { "{letter} " }
+    },
+  )
+}
+
+// `region` and `label` are only asked about the shape's own squares. A label is two columns wide.
+fn draw(shape: Shape, region: fn(Square) -> Region, label: fn(Square) -> Text) -> Text {
+  var picture = ""
+  for row in 0..=shape.height {
+    // Each square draws its top left corner, its top and its left side.
+    var tops = "", middles = ""
+    for column in 0..=shape.width {
+      square = Square { row, column }
+      around = [(-1, -1), (-1, 0), (0, -1), (0, 0)].map(((down, right)) => {
+        near = Square { row: row + down, column: column + right }
+        if shape.has(near) { region(near) } else { Region.outside }
+      })
+
+      [above_left, above, left, here] = around else panic("a corner has four squares")
+      tops.add(corner(above_left != above, left != here, above_left != left, above != here))
+      tops.add(if above != here { "───" } else { "   " })
+      middles.add(if left != here { "│ " } else { "  " })
+      middles.add(if shape.has(square) { label(square) } else { "  " })
+    }
+
+    picture.add("{tops.trim_end()}\n")
+    if row < shape.height { picture.add("{middles.trim_end()}\n") }
+  }
+
+  picture
+}
+
+// Joins the walls that meet at a corner. A wall never ends by itself.
+table corner(up: Bool, down: Bool, left: Bool, right: Bool) -> Str {
+  true  | true  | true  | true  => "┼"
+  true  | true  | true  | false => "┤"
+  true  | true  | false | true  => "├"
+  true  | true  | false | false => "│"
+  true  | false | true  | true  => "┴"
+  true  | false | true  | false => "┘"
+  true  | false | false | true  => "└"
+  false | true  | true  | true  => "┬"
+  false | true  | true  | false => "┐"
+  false | true  | false | true  => "┌"
+  false | false | true  | true  => "─"
+  _     | _     | _     | _     => " "
+}
