@@ -1,9 +1,6 @@
 import ./shape { Shape }
 
-fn turned(drawing: Str, turn: Turn) -> Text {
-  squares = Shape.parse(drawing).squares.map(square => turn.apply(square))
-  (Shape.of(squares) else panic("turning loses no square")).drawing()
-}
+fn turned(drawing: Str, turn: Turn) -> Text { Shape.parse(drawing).turned(turn).drawing() }
 
 test "each turn does what its name says" {
   flag = "###\n#..\n"

@@ -1,5 +1,6 @@
 // The shape that is to be cut, and the drawing that it's read from.
 import ./grid { Square }
+import ./movement { Turn }
 
 // The squares are in reading order. The top row and the leftmost column are both numbered 0.
 pub type Shape {
@@ -47,6 +48,10 @@ pub fn Shape.has(self, square: Square) -> Bool { @squares.has(square) }
 // Returns the first square in reading order. Piece A is always the one that holds it, so a cut
 // can't appear a second time with its colors exchanged.
 pub fn Shape.anchor(self) -> Square { @squares.key_at(0) }
+
+pub fn Shape.turned(self, turn: Turn) -> Shape {
+  Shape.of(@squares.map(square => turn.apply(square))) else panic("turning loses no square")
+}
 
 // Returns a drawing that `parse` reads.
 pub fn Shape.drawing(self) -> Text {
