@@ -1,0 +1,70 @@
+// Grows a shape from two hidden twins.
+import graph
+import random { Rng }
+import ./grid { Square }
+import ./movement { Movement, Turn }
+import ./piece { Piece }
+import ./shape { Shape }
+
+// A half turn is left out, because it always makes a symmetric shape.
+const turns: List<Turn> = Turn.all.filter(turn => turn != :half_turn)
+
+// How many times likelier a square is to be chosen for each filled square that it or its twin
+// touches. Less gives stringy shapes whose pieces are easy to see, and more gives plain blobs.
+const stickiness = 2.5
+
+// Returns a shape of this many squares that can be cut into twins. Returns none if this try got
+// stuck, or if the shape isn't one solid part.
+pub fn grow_shape(edit rng: Rng, size: Int) -> Shape? {
+  require size >= 2 and size % 2 == 0
+
+  // The twins start about as far apart as they'll be wide, so that they're likely to meet.
+  reach = (size / 2).isqrt()
+  movement = Movement {
+    turn: turns[rng.below(turns.size)],
+    down: rng.between(-reach, reach),
+    right: rng.between(-reach, reach),
+  }
+
+  piece = try grow_piece(edit rng, movement, size / 2)
+  shape = try Shape.of(piece.squares.keys() + piece.squares.map(square => movement.apply(square)))
+  if is_solid(shape) { shape } else { none }
+}
+
+fn grow_piece(edit rng: Rng, movement: Movement, size: Int) -> Piece? {
+  start = Square { row: 0, column: 0 }
+  if movement.apply(start) == start { return none }
+
+  var piece = Piece(start), frontier = Set.of(start.neighbors())
+  while piece.size() < size {
+    frontier.retain(square => not piece.has(square) and piece.has_room_for(square, movement))
+    weights = frontier.map(square => stickiness.powi(contacts(piece, movement, square)))
+    chosen = frontier.key_at(try rng.weighted(weights))
+    if not piece.attach(chosen) { panic("a square of the frontier touches the piece") }
+    frontier.extend(chosen.neighbors())
+  }
+
+  piece
+}
+
+// Counts the filled squares that a new square and its twin would touch.
+fn contacts(piece: Piece, movement: Movement, square: Square) -> Int {
+  [square, movement.apply(square)].sum(added => {
+    added.neighbors().count(near => piece.has(near) or piece.has(movement.undo(near)))
+  })
+}
+
+// Whether a shape is in one part and has no holes, not even one that's open at a corner.
+fn is_solid(shape: Shape) -> Bool {
+  inside =
+    graph.reachable([shape.anchor()], square => square.neighbors().filter(near => shape.has(near)))
+
+  // The outside is followed around a margin of one square.
+  outside = graph.reachable([Square { row: -1, column: -1 }], square => {
+    square.neighbors().filter(near => {
+      -1 <= near.row <= shape.height and -1 <= near.column <= shape.width and not shape.has(near)
+    })
+  })
+
+  inside.size + outside.size == (shape.height + 2) * (shape.width + 2)
+}
