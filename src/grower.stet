@@ -9,9 +9,11 @@ import ./shape { Shape }
 // A half turn is left out, because it always makes a symmetric shape.
 const turns: List<Turn> = Turn.all.filter(turn => turn != :half_turn)
 
-// How many times likelier a square is to be chosen for each filled square that it or its twin
-// touches. Less gives stringy shapes whose pieces are easy to see, and more gives plain blobs.
-const stickiness = 2.5
+// Stickiness is how many times likelier a square is to be chosen for each filled square that it or
+// its twin touches. Low values give ragged shapes, and high ones give compact shapes with more
+// false leads. Each try draws its own, so that there are puzzles of every grade.
+const least_stickiness = 1.3
+const most_stickiness = 2.5
 
 // Returns a shape of this many squares that can be cut into twins. Returns none if this try got
 // stuck, or if the shape isn't one solid part.
@@ -35,6 +37,7 @@ fn grow_piece(edit rng: Rng, movement: Movement, size: Int) -> Piece? {
   start = Square { row: 0, column: 0 }
   if movement.apply(start) == start { return none }
 
+  stickiness = least_stickiness + rng.float() * (most_stickiness - least_stickiness)
   var piece = Piece(start), frontier = Set.of(start.neighbors())
   while piece.size() < size {
     frontier.retain(square => not piece.has(square) and piece.has_room_for(square, movement))

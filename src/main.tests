@@ -35,6 +35,7 @@ const hook = "###\n###\n..#\n..#\n"
 test "a unique solution is drawn and described" with scenarios {
   expected = """
     Unique solution. Every possible movement was checked.
+    Grade: easy, 1 guess.
 
     ┌───────────┐
     │ A*  A   A │

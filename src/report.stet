@@ -1,5 +1,6 @@
 // The words that the commands print.
 import ./cut { Cut }
+import ./grading
 import ./movement { Turn }
 import ./picture
 import ./shape { Shape }
@@ -7,6 +8,10 @@ import ./solver { Solutions }
 
 pub fn of_solutions(shape: Shape, solutions: Solutions) -> Text {
   var report = "{verdict(solutions)}\n"
+  if solutions.unique() is not none {
+    report.add("Grade: {grade(grading.count_guesses(shape))}.\n")
+  }
+
   for cut in solutions.cuts { report.add("\n{solution(shape, cut)}") }
   report
 }
@@ -22,6 +27,10 @@ fn verdict(solutions: Solutions) -> Text {
   } else {
     "{count.with_commas()} solutions. Every possible movement was checked."
   }
+}
+
+fn grade(guesses: Int) -> Text {
+  "{grading.grade_for(guesses).name}, {guesses.with_noun("guess", "guesses")}"
 }
 
 fn solution(shape: Shape, cut: Cut) -> Text {

@@ -1,0 +1,86 @@
+// Grades a puzzle by how much guessing it needs.
+//
+// The squares follow once the movement is known, so what a person has to guess is the movement.
+// Most wrong ones fail at a glance. The ones that cost time are the false leads, whose forced
+// squares make two connected twins that cover most of the shape, but not all of it.
+import ./grid { Square }
+import ./movement { Movement, Turn }
+import ./piece { Piece }
+import ./shape { Shape }
+
+pub type Grade = easy | medium | hard
+
+pub table grade_for(guesses: Int) -> Grade {
+  ..=9    => :easy
+  10..=19 => :medium
+  else    => :hard
+}
+
+// The guesses of someone who follows every false lead, and then the right one. A movement and its
+// reverse are the same guess.
+pub fn count_guesses(shape: Shape) -> Int {
+  var leads = Set<Movement>()
+  for turn in Turn.all {
+    for movement, pairs in pair_counts(shape, turn) {
+      if not is_convincing(shape, pairs) or leads.has(movement.reverse()) { continue }
+      size = largest_piece(shape, movement)
+      if is_convincing(shape, size) and 2 * size < shape.size() { leads.add(movement) }
+    }
+  }
+
+  leads.size + 1
+}
+
+// Whether two pieces of this size could be taken for the solution. They have to cover three
+// quarters of the shape, and be too large to take in at a glance.
+fn is_convincing(shape: Shape, piece_size: Int) -> Bool {
+  piece_size >= 7 and 4 * (2 * piece_size) >= 3 * shape.size()
+}
+
+// For each movement with this turn, counts the squares that it keeps inside the shape.
+fn pair_counts(shape: Shape, turn: Turn) -> Map<Movement, Int> {
+  var counts = Map<Movement, Int>()
+  for from in shape.squares {
+    for to in shape.squares { counts.increment(Movement.between(from, to, turn)) }
+  }
+
+  counts
+}
+
+// Returns the size of the largest connected piece among the squares that a movement pairs off.
+fn largest_piece(shape: Shape, movement: Movement) -> Int {
+  paired = paired_squares(shape, movement)
+  var seen = Set<Square>(), largest = 0
+  for start in paired {
+    if seen.has(start) { continue }
+    var piece = Piece(start)
+    piece.spread(paired, movement)
+    largest = max(largest, piece.size())
+    seen.add_all(piece.squares)
+  }
+
+  largest
+}
+
+// Returns the squares that could be in piece A. It follows the chains as the solver does, but where
+// a square has no twin, it leaves that one out and goes on.
+fn paired_squares(shape: Shape, movement: Movement) -> Set<Square> {
+  has_twins = shape.squares.filter(square => {
+    twin = movement.apply(square)
+    twin != square and shape.has(twin)
+  })
+
+  if movement.is_own_reverse() { return has_twins }
+
+  var paired = Set<Square>()
+  for start in has_twins {
+    if shape.has(movement.undo(start)) { continue }
+    var square = start
+    while has_twins.has(square) {
+      paired.add(square)
+      square = movement.apply(movement.apply(square))
+    }
+  }
+
+  paired
+}
