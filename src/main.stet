@@ -2,6 +2,7 @@
 import cli
 import io
 import system
+import ./hints
 import ./report
 import ./shape { Shape }
 import ./solver
@@ -10,16 +11,24 @@ import ./solver
 // Draw a shape with # for each square, and a period or a space for each gap.
 type Command =
   | solve(file: cli.FileOrDash?, SolveOptions)  // solve the shape in a file, or on standard input
+  | hint(file: cli.FileOrDash?, HintOptions)    // give hints for it, without the solution
 
 data SolveOptions {
   max: solver.Limit = 10,  // the most solutions to show
 }
 
+data HintOptions {
+  level: hints.Level = 1,  // how many hints to give
+}
+
 Command is cli.Cli
+HintOptions is cli.Cli { level as "--level N" }
 SolveOptions is cli.Cli { max as "--max N" }
 
 // Why a command ended without its answer.
 type Failure { exit_code: u8, message: Text }
+
+fn no_answer(message: Str) -> Failure { Failure { exit_code: 1, message } }
 
 fn bad_input(message: Str) -> Failure { Failure { exit_code: 2, message } }
 
@@ -47,9 +56,22 @@ fn solve(shape: Shape, options: SolveOptions) -> u8 {
   if solutions.cuts.is_empty() { 1 } else { 0 }
 }
 
+fn hint(shape: Shape, options: HintOptions) -> u8 {
+  solutions = solver.solve(shape, 1)
+  if solutions.cuts.is_empty() {
+    fail no_answer("the shape has no solution, so there are no hints")
+  }
+
+  cut = solutions.unique()
+    else fail no_answer("the shape has several solutions, and hints need it to have one")
+  print(hints.up_to(options.level, shape, cut))
+  0
+}
+
 fn run(command: Command) -> u8 {
   match command {
     :solve(file, options) => solve(read_shape(file), options)
+    :hint(file, options) => hint(read_shape(file), options)
   }
 }
 

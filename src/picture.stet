@@ -1,22 +1,38 @@
 // Draws shapes and cuts with box-drawing characters, so that the squares look square.
 import ./cut { Cut }
 import ./grid { Square }
+import ./movement { Movement }
 import ./shape { Shape }
 
 // A wall is drawn wherever two regions meet.
-type Region = outside | piece_a | piece_b
+type Region = outside | uncut | piece_a | piece_b
 
-// Draws both pieces, with a star on the anchor and on its twin.
+// Draws both pieces, and the cut between them.
 pub fn of_cut(shape: Shape, cut: Cut) -> Text {
-  starred = [shape.anchor(), cut.movement.apply(shape.anchor())]
+  labels = label_twins(shape, cut.piece.squares.keys(), cut.movement)
   draw(
     shape,
     square => if cut.piece.has(square) { :piece_a } else { :piece_b },
-    square => {
-      letter = if cut.piece.has(square) { "A" } else { "B" }
-      if starred.has(square) { "{letter}*" } else { "{letter} " }
-    },
+    square => labels.get(square) else panic("a cut uses every square"),
   )
+}
+
+// Draws the uncut shape, with letters on some squares of piece A and on their twins.
+pub fn of_beginning(shape: Shape, known: [Square], movement: Movement) -> Text {
+  labels = label_twins(shape, known, movement)
+  draw(shape, _ => :uncut, square => labels.get(square) else "· ")
+}
+
+// The anchor and its twin each get a star.
+fn label_twins(shape: Shape, in_piece_a: [Square], movement: Movement) -> Map<Square, Text> {
+  var labels = Map<Square, Text>()
+  for square in in_piece_a {
+    star = if square == shape.anchor() { "*" } else { " " }
+    labels[square] = "A{star}"
+    labels[movement.apply(square)] = "B{star}"
+  }
+
+  labels
 }
 
 // `region` and `label` are only asked about the shape's own squares. A label is two columns wide.
