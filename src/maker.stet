@@ -1,0 +1,53 @@
+// Makes puzzles, by growing shapes and keeping the good ones.
+import random
+import ./cut { Cut }
+import ./grading { Grade }
+import ./grower
+import ./movement { Turn }
+import ./obvious
+import ./shape { Shape }
+import ./solver
+
+// Every cut of a smaller shape is obvious.
+pub type SquareCount = Int where it >= 8 and it % 2 == 0, "must be an even number, at least 8"
+
+pub type Puzzle { pub readonly shape: Shape, pub readonly cut: Cut, pub readonly guesses: Int }
+
+// Returns none unless the shape has exactly one cut, and that one isn't obvious. The shape is
+// solved from scratch, since it may have other cuts than the one that it was grown from.
+fn Puzzle.of(shape: Shape) -> Puzzle? {
+  cut = try solver.solve(shape, 1).unique()
+  if obvious.giveaway(shape, cut) is not none { return none }
+  Puzzle { shape, cut, guesses: grading.count_guesses(shape) }
+}
+
+// Some requests can't be met, such as a hard puzzle of 8 squares. The search ends after this many
+// tries in a row have given nothing new.
+pub const patience = 5000
+
+pub data GaveUp { made: Int }
+
+// Returns `count` puzzles, none of which is another one turned or flipped. With no grade, any will
+// do.
+pub fn make(seed: Int, size: SquareCount, grade: Grade?, count: Int) -> List<Puzzle> {
+  var rng = random.new(seed), puzzles = List<Puzzle>(), tried = Set<Text>(), misses = 0
+  while puzzles.size < count {
+    if misses == patience { fail GaveUp { made: puzzles.size } }
+    misses += 1
+
+    shape = grower.grow_shape(edit rng, size) else continue
+    if not tried.add(standard_drawing(shape)) { continue }
+    puzzle = Puzzle.of(shape) else continue
+    if grade is some(wanted) and grading.grade_for(puzzle.guesses) != wanted { continue }
+
+    puzzles.push(puzzle)
+    misses = 0
+  }
+
+  puzzles
+}
+
+// Returns the same drawing however the shape is turned or flipped.
+fn standard_drawing(shape: Shape) -> Text {
+  Turn.all.map(turn => shape.turned(turn).drawing()).min() else panic("there are eight turns")
+}

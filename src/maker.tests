@@ -1,0 +1,52 @@
+import ./model { Place }
+
+// Returns twice the middle of each edge between two pieces.
+fn seam(first: [Place], second: [Place]) -> List<Place> {
+  first.flat_map(a => {
+    second.filter(b => (a.0 - b.0).abs() + (a.1 - b.1).abs() == 1).map(b => (a.0 + b.0, a.1 + b.1))
+  })
+}
+
+test "by the model, each puzzle is new and has one solution, which isn't obvious" {
+  size = each(12, 14, 16)
+  var earlier = List<List<Place>>()
+  for puzzle in make(each(1, 2), size, none, 25) {
+    places = model.places_in(puzzle.shape.drawing())
+    first = puzzle.cut.piece.squares.map(square => (square.row, square.column)).sorted()
+    expect places.size == size and model.is_in_one_piece(places)
+    expect model.all_solutions(places) == [first]
+
+    edges = seam(first, places.filter(place => not first.has(place)))
+    expect edges.size >= 4
+    expect edges.any(edge => edge.0 != edges[0].0) and edges.any(edge => edge.1 != edges[0].1)
+    expect Set.of(model.layouts(places)).size == 8
+
+    expect not earlier.any(other => model.have_same_shape(other, places))
+    earlier.push(places)
+  }
+
+  expect earlier.size == 25
+}
+
+test "each grade can be asked for" {
+  grade = each(Grade.all)
+  puzzles = make(1, each(20, 24, 40), grade, 3)
+  expect puzzles.size == 3
+  expect puzzles.all(puzzle => grading.grade_for(grading.count_guesses(puzzle.shape)) == grade)
+}
+
+test "a seed repeats its puzzles, and another seed doesn't" {
+  drawings = [7, 7, 8].map(seed => make(seed, 24, none, 2).map(puzzle => puzzle.shape.drawing()))
+  expect drawings[0] == drawings[1] and drawings[0] != drawings[2]
+}
+
+test "a request that can't be met gives up" {
+  expect make(1, 8, :hard, 1) fails GaveUp { made: 0 }
+  expect make(1, 8, none, 1000) fails GaveUp { .. }
+}
+
+test "a shape with several cuts, or an obvious one, isn't a puzzle" {
+  expect Puzzle.of(Shape.parse("####\n####")) is none
+  expect Puzzle.of(Shape.parse("####\n.##.")) is none
+  expect Puzzle.of(Shape.parse("###\n###\n..#\n..#")) is not none
+}
