@@ -2,7 +2,9 @@
 import cli
 import io
 import system
+import ./grading { Grade }
 import ./hints
+import ./maker
 import ./report
 import ./shape { Shape }
 import ./solver
@@ -10,8 +12,19 @@ import ./solver
 // Makes and solves puzzles in which a shape is cut into two identical, connected pieces.
 // Draw a shape with # for each square, and a period or a space for each gap.
 type Command =
+  | make(MakeOptions)                           // make new puzzles, with their hints and solutions
   | solve(file: cli.FileOrDash?, SolveOptions)  // solve the shape in a file, or on standard input
   | hint(file: cli.FileOrDash?, HintOptions)    // give hints for it, without the solution
+
+data MakeOptions {
+  squares: maker.SquareCount = 24,  // the size of each shape
+  count: PuzzleCount = 1,           // how many puzzles to make
+  grade: Grade?,                    // keep only the puzzles of this grade
+  seed: Int?,                       // make the same puzzles again
+  bare: Bool,                       // print only the shapes, as solve and hint read them
+}
+
+type PuzzleCount = Int where it >= 1
 
 data SolveOptions {
   max: solver.Limit = 10,  // the most solutions to show
@@ -22,6 +35,11 @@ data HintOptions {
 }
 
 Command is cli.Cli
+
+MakeOptions is cli.Cli {
+  squares as "--squares N", count as "--count N", grade as "--grade", seed as "--seed N"
+}
+
 HintOptions is cli.Cli { level as "--level N" }
 SolveOptions is cli.Cli { max as "--max N" }
 
@@ -49,6 +67,19 @@ fn print(text: Str) {
   }
 }
 
+fn make(options: MakeOptions) -> u8 {
+  seed = options.seed else Random.below(1_000_000_000)
+  puzzles = maker.make(seed, options.squares, options.grade, options.count) catch gave_up {
+    progress = "found {gave_up.made} of {options.count.with_noun("puzzle", "puzzles")}"
+    fail no_answer(
+      "{progress}, then none in {maker.patience} tries: try another size, grade or count"
+    )
+  }
+
+  print(if options.bare { report.drawings(puzzles) } else { report.booklet(seed, puzzles) })
+  0
+}
+
 // Returns the exit code, which is 1 if the shape can't be cut.
 fn solve(shape: Shape, options: SolveOptions) -> u8 {
   solutions = solver.solve(shape, options.max)
@@ -70,6 +101,7 @@ fn hint(shape: Shape, options: HintOptions) -> u8 {
 
 fn run(command: Command) -> u8 {
   match command {
+    :make(options) => make(options)
     :solve(file, options) => solve(read_shape(file), options)
     :hint(file, options) => hint(read_shape(file), options)
   }

@@ -121,3 +121,45 @@ test "hints need exactly one solution" with scenarios {
       == refusal(1, "the shape has several solutions, and hints need it to have one")
   })
 }
+
+test "a booklet agrees with what solve and hint say of its shapes" with scenarios {
+  with_tool(() => {
+    request = "make --seed 5 --squares 20 --grade medium --count 2"
+    booklet = run_command(request).stdout
+    (puzzles, some(rest)) = booklet.cut_text("\nHINTS\n") else panic("it has hints")
+    (all_hints, some(solutions)) = rest.cut_text("\nSOLUTIONS\n") else panic("it has solutions")
+    expect puzzles.starts_with("PUZZLES (seed 5)\n") and puzzles.count("·") == 40
+
+    drawings = run_command("{request} --bare").stdout.split_text("\n\n").map(part => "{part}")
+    expect drawings.size == 2
+    for index, drawing in drawings {
+      title = "Puzzle {index + 1}"
+      solved = run_command("solve", input: drawing).stdout
+      (heading, some(solution)) = solved.cut_text(".\n\n") else panic("it has a solution")
+      (_, some(guesses)) = heading.cut_text("Grade: medium, ") else panic("it's medium")
+      expect puzzles.contains("{title}: unique, medium, {guesses}\n")
+      expect all_hints.contains("{title}\n{run_command("hint --level 3", input: drawing).stdout}")
+      expect solutions.contains("{title}\n{solution}")
+    }
+  })
+}
+
+test "a booklet names the seed that makes it again" with scenarios {
+  with_tool(() => {
+    booklet = run_command("make")
+    seed = booklet.stdout.lines()[0].trim_prefix("PUZZLES (seed ").trim_suffix(")")
+    expect run_command("make --seed {seed}") == booklet
+  })
+}
+
+test "make refuses what it can't do" with scenarios {
+  with_tool(() => {
+    expect run_command("make --squares {each(6, 25, -8)}")
+      == refusal(2, "--squares: must be an even number, at least 8 (see --help)")
+    expect run_command("make --count 0") == refusal(2, "--count must be at least 1 (see --help)")
+    expect run_command("make --squares 8 --grade hard") == refusal(
+      1,
+      "found 0 of 1 puzzle, then none in 5000 tries: try another size, grade or count",
+    )
+  })
+}

@@ -7,6 +7,11 @@ import ./shape { Shape }
 // A wall is drawn wherever two regions meet.
 type Region = outside | uncut | piece_a | piece_b
 
+const unlabeled = "· "
+
+// Draws the uncut shape.
+pub fn of_shape(shape: Shape) -> Text { draw(shape, _ => :uncut, _ => unlabeled) }
+
 // Draws both pieces, and the cut between them.
 pub fn of_cut(shape: Shape, cut: Cut) -> Text {
   labels = label_twins(shape, cut.piece.squares.keys(), cut.movement)
@@ -20,7 +25,7 @@ pub fn of_cut(shape: Shape, cut: Cut) -> Text {
 // Draws the uncut shape, with letters on some squares of piece A and on their twins.
 pub fn of_beginning(shape: Shape, known: [Square], movement: Movement) -> Text {
   labels = label_twins(shape, known, movement)
-  draw(shape, _ => :uncut, square => labels.get(square) else "· ")
+  draw(shape, _ => :uncut, square => labels.get(square) else unlabeled)
 }
 
 // The anchor and its twin each get a star.

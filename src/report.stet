@@ -1,6 +1,8 @@
 // The words that the commands print.
 import ./cut { Cut }
 import ./grading
+import ./hints
+import ./maker { Puzzle }
 import ./movement { Turn }
 import ./picture
 import ./shape { Shape }
@@ -14,6 +16,25 @@ pub fn of_solutions(shape: Shape, solutions: Solutions) -> Text {
 
   for cut in solutions.cuts { report.add("\n{solution(shape, cut)}") }
   report
+}
+
+// All of the puzzles come first, then the hints and then the solutions, so that nothing is spoiled.
+pub fn booklet(seed: Int, puzzles: [Puzzle]) -> Text {
+  var problems = "", help = "", answers = ""
+  for index, puzzle in puzzles {
+    title = "Puzzle {index + 1}"
+    problems.add("\n{title}: unique, {grade(puzzle.guesses)}\n{picture.of_shape(puzzle.shape)}")
+    help.add("\n{title}\n{hints.up_to(hints.last_level, puzzle.shape, puzzle.cut)}")
+    answers.add("\n{title}\n{solution(puzzle.shape, puzzle.cut)}")
+  }
+
+  rules = "Cut each shape into two connected pieces that match. A piece may be turned or flipped."
+  "PUZZLES (seed {seed})\n{rules}\n{problems}\nHINTS\n{help}\nSOLUTIONS\n{answers}"
+}
+
+// Only the shapes, in the form that the other commands read.
+pub fn drawings(puzzles: [Puzzle]) -> Text {
+  puzzles.map(puzzle => puzzle.shape.drawing()).join("\n")
 }
 
 fn verdict(solutions: Solutions) -> Text {
