@@ -18,7 +18,12 @@ test "by the model, each puzzle is new and has one solution, which isn't obvious
 
     edges = seam(first, places.filter(place => not first.has(place)))
     expect edges.size >= 4
-    expect edges.any(edge => edge.0 != edges[0].0) and edges.any(edge => edge.1 != edges[0].1)
+    for (y, x) in edges {
+      // An odd number is on a line of the grid.
+      in_line = edges.count(edge => if y % 2 == 1 { edge.0 == y } else { edge.1 == x })
+      expect 3 * in_line <= 2 * edges.size
+    }
+
     expect Set.of(model.layouts(places)).size == 8
 
     expect not earlier.any(other => model.have_same_shape(other, places))

@@ -14,6 +14,10 @@ test "a straight cut is obvious, however long" {
   expect judge("#.....\n#####.\n.#####\n.#....") == :straight_cut
 }
 
+test "a straight cut with a small jog is obvious" {
+  expect judge("##.\n".repeat(7) + ".##") == :straight_cut
+}
+
 test "a bent cut through a narrow neck is obvious" {
   expect judge("#####\n.#.##\n....#\n....#") == :short_cut
 }
