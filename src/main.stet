@@ -55,6 +55,7 @@ fn read_shape(file: cli.FileOrDash?) -> Shape {
   Shape.parse(drawing.utf8_lossy()) catch error {
     fail bad_input(match error {
       :no_squares => "the drawing has no squares: write # for each one"
+      :second_shape(line) => "line {line}: a second shape begins here, but give one at a time"
       :unknown_symbol(line, column) =>
         "line {line}, column {column}: expected # for a square, or a period or a space for a gap"
     })

@@ -23,6 +23,8 @@ test "input that isn't a shape is refused" with scenarios {
     expect run_command("solve missing") == refusal(2, "\"missing\": no such file or folder")
     expect run_command("solve", input: "..\n")
       == refusal(2, "the drawing has no squares: write # for each one")
+    expect run_command("solve", input: "##\n\n##\n")
+      == refusal(2, "line 3: a second shape begins here, but give one at a time")
     expect run_command("solve", input: "##\n#é\n")
       == refusal(2, "line 2, column 2: expected # for a square, or a period or a space for a gap")
   })

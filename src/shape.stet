@@ -9,7 +9,10 @@ pub type Shape {
   pub readonly width: Int,
 } where squares.size > 0
 
-pub type DrawingError = no_squares | unknown_symbol(line: Int, column: Int)
+pub type DrawingError =
+  | no_squares
+  | unknown_symbol(line: Int, column: Int)
+  | second_shape(line: Int)
 
 // Moves the squares to the top left corner. Returns none if there aren't any.
 pub fn Shape.of(squares: [Square]) -> Shape? {
@@ -25,12 +28,15 @@ pub fn Shape.of(squares: [Square]) -> Shape? {
   }
 }
 
-// Reads a drawing in which # is a square, and a period or a space is a gap.
+// Reads a drawing in which # is a square, and a period or a space is a gap. An empty line ends the
+// shape, so that a list of shapes isn't mistaken for a single one.
 pub fn Shape.parse(drawing: Str) -> Shape {
-  var squares = List<Square>()
+  var squares = List<Square>(), has_ended = false
   for row, line in drawing.lines() {
+    if line.is_empty() and not squares.is_empty() { has_ended = true }
     for column, symbol in line.bytes {
       match symbol {
+        '#' if has_ended => fail DrawingError.second_shape(line: row + 1)
         '#' => squares.push(Square { row, column })
         '.' | ' ' => {}
         else => fail DrawingError.unknown_symbol(line: row + 1, column: column + 1)

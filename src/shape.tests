@@ -3,6 +3,8 @@ expect Shape.parse(".#\n##").anchor() == Square { row: 0, column: 1 }
 expect Shape.parse("") fails :no_squares
 expect Shape.parse("..\n  \n") fails :no_squares
 expect Shape.parse("##\n#x\n") fails :unknown_symbol(2, 2)
+expect Shape.parse("##\n\n##\n") fails :second_shape(3)
+expect Shape.parse("##\n.\n##\n").height == 3
 
 test "margins, spaces, ragged lines and CR LF don't change a shape" {
   expect Shape.parse("\r\n...\r\n  # #..\r\n  ###\r\n  #\r\n\r\n").drawing() == "#.#\n###\n#..\n"
