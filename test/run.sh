@@ -23,3 +23,25 @@ expect_text out usage
 
 expect_exit 2 solve missing
 expect_text err 'no such file or folder'
+
+# A large puzzle goes through all three commands.
+expect_exit 0 make --squares 1000 --seed 1 --bare
+mv out large
+expect_exit 0 solve large
+expect_text out 'Unique solution'
+expect_exit 0 hint --level 3 large
+expect_text out 'Hint 3'
+
+expect_exit 0 make --count 200 --grade hard --seed 1
+[ "$(grep -c 'unique, hard' out)" = 200 ]
+
+# A board of 10,000 squares has too many solutions to list, and none once its corner is chipped.
+row=$(printf '%100s' '' | tr ' ' '#')
+for _ in $(seq 99); do echo "$row"; done > board
+cp board chipped
+echo "$row" >> board
+echo "${row#\#\#}" >> chipped
+expect_exit 0 solve board
+expect_text out 'More than 10 solutions'
+expect_exit 1 solve chipped
+expect_text out 'No solution'
