@@ -14,8 +14,21 @@ pub spec fn divides(shape: Shape, piece: [Square], movement: Movement) -> Bool {
     })
 }
 
+// What it means for `piece` to be piece A of a solution. It's listed from the anchor, which one of
+// the two pieces has to hold.
+pub spec fn is_solution(shape: Shape, piece: [Square], movement: Movement) -> Bool {
+  piece.size > 0
+    and piece[0] == shape.squares.keys()[0]
+    and is_connected(piece)
+    and divides(shape, piece, movement)
+}
+
 // The movement carries piece A onto piece B, which is the rest of the shape.
 pub type Cut { pub readonly piece: Piece, pub readonly movement: Movement }
+
+pub spec fn Cut.squares(self) -> [Square] { @piece.squares.keys() }
+
+pub spec fn Cut.solves(self, shape: Shape) -> Bool { is_solution(shape, @squares(), @movement) }
 
 // Returns none unless the piece and its twin divide the shape.
 pub fn Cut.of(shape: Shape, take piece: Piece, movement: Movement) -> Cut? {

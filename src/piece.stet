@@ -60,6 +60,8 @@ pub fn Piece.has_room_for(self, square: Square, movement: Movement) -> Bool {
 // Spreads over as many of the `allowed` squares as it can, nearest first, without overlapping its
 // twin.
 pub fn Piece.spread(edit self, allowed: Set<Square>, movement: Movement) {
+  claim (old @squares).keys().is_prefix_of(@squares.keys())
+
   var done = 0
   while done < @squares.size {
     for neighbor in @squares.key_at(done).neighbors() {

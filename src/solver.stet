@@ -1,6 +1,6 @@
 // Solves a shape by trying every movement that could carry one piece onto the other.
 import ./cut { Cut }
-import ./cut_set { CutSet }
+import ./cut_set { CutSet, are_different }
 import ./forced { forced_squares }
 import ./movement { Movement, Turn }
 import ./piece { Piece }
@@ -20,27 +20,30 @@ pub fn Solutions.unique(self) -> Cut? {
 }
 
 pub fn solve(shape: Shape, limit: Limit) -> Solutions {
+  claim every cut in result.cuts { cut.solves(shape) }
+  claim are_different(result.cuts)
+
   // The anchor is in piece A, so the movement takes it to some square of the shape. That square and
   // the turn settle the shift.
   var found = CutSet()
   for turn in Turn.all {
     for target in shape.squares {
-      for cut in cuts_by(shape, Movement.between(shape.anchor(), target, turn), limit) {
-        found.add(shape, cut)
-      }
-
+      found.add_all(cuts_by(shape, Movement.between(shape.anchor(), target, turn), limit))
       if found.size() > limit {
-        return Solutions { cuts: found.list().first_items(limit), is_complete: false }
+        return Solutions { cuts: found.cuts.first_items(limit), is_complete: false }
       }
     }
   }
 
-  Solutions { cuts: found.list(), is_complete: true }
+  Solutions { cuts: found.cuts, is_complete: true }
 }
 
 // Returns all of the cuts that one movement gives, or else some that number more than `limit`.
-fn cuts_by(shape: Shape, movement: Movement, limit: Limit) -> List<Cut> {
-  forced = forced_squares(shape, movement) else return []
+fn cuts_by(shape: Shape, movement: Movement, limit: Limit) -> CutSet {
+  claim every cut in result.cuts { cut.solves(shape) }
+
+  var found = CutSet()
+  forced = forced_squares(shape, movement) else return found
   if movement.is_own_reverse() { return cuts_by_trading(shape, movement, limit) }
 
   // The only other movement that makes loops is a quarter turn, and there's no need to guess at
@@ -48,5 +51,6 @@ fn cuts_by(shape: Shape, movement: Movement, limit: Limit) -> List<Cut> {
   // would have to cross. So piece A is just the forced squares.
   var piece = Piece(shape.anchor())
   piece.spread(forced, movement)
-  [Cut.of(shape, piece, movement) else return []]
+  if Cut.of(shape, piece, movement) is some(cut) { found.add(cut) }
+  found
 }

@@ -15,25 +15,29 @@ import ./piece { Piece }
 import ./shape { Shape }
 
 // Returns all of the movement's cuts, or else some that number more than `limit`.
-pub fn cuts_by_trading(shape: Shape, movement: Movement, limit: Int) -> List<Cut> {
+pub fn cuts_by_trading(shape: Shape, movement: Movement, limit: Int) -> CutSet {
+  claim every cut in result.cuts { cut.solves(shape) }
+
   var found = CutSet(), done = 0
-  found.add(shape, complete(shape, Piece(shape.anchor()), movement) else return [])
+  found.add(complete(shape, Piece(shape.anchor()), movement) else return found)
   while done < found.size() <= limit {
-    known = found.at(done)
+    known = found.cuts[done]
     for square in known.piece.squares {
       if found.size() > limit { break }
-      if trade(shape, known, square) is some(cut) { found.add(shape, cut) }
+      if trade(shape, known, square) is some(cut) { found.add(cut) }
     }
 
     done += 1
   }
 
-  found.list()
+  found
 }
 
 // Gives up one of piece A's squares, with any that hang from it, takes its twin and grows back.
 // Returns none if the twin doesn't touch what's left.
 fn trade(shape: Shape, cut: Cut, given: Square) -> Cut? {
+  claim if result is some(traded) { traded.solves(shape) }
+
   taken = cut.movement.apply(given)
   if given == shape.anchor() or not cut.piece.borders(taken) { return none }
 
@@ -45,6 +49,9 @@ fn trade(shape: Shape, cut: Cut, given: Square) -> Cut? {
 
 // Grows a piece until it has one square of each pair.
 fn complete(shape: Shape, take piece: Piece, movement: Movement) -> Cut? {
+  proved require piece.squares.keys()[0] == shape.anchor()
+  claim if result is some(cut) { cut.solves(shape) }
+
   piece.spread(shape.squares, movement)
   Cut.of(shape, piece, movement)
 }

@@ -2,7 +2,7 @@
 fn half_turn_count(drawing: Str, limit: Int = 10_000) -> Int {
   shape = Shape.parse(drawing)
   movement = Movement { turn: :half_turn, down: shape.height - 1, right: shape.width - 1 }
-  cuts_by_trading(shape, movement, limit).size
+  cuts_by_trading(shape, movement, limit).size()
 }
 
 fn board(side: Int) -> Text { ("#".repeat(side) + "\n").repeat(side) }
