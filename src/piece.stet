@@ -10,6 +10,13 @@ pub spec fn is_connected(squares: [Square]) -> Bool {
   }
 }
 
+// No square of a piece lands on a square of the same piece.
+pub spec fn avoids_twin(squares: [Square], movement: Movement) -> Bool {
+  every from in squares {
+    every to in squares { not movement.carries(from, to) }
+  }
+}
+
 pub type Piece { pub readonly squares: Set<Square> }
   claim @squares.size > 0 and is_connected(@squares.keys())
 
