@@ -72,7 +72,23 @@ pub fn Movement.undo(self, square: Square) -> Square {
 }
 
 // Whether doing the movement twice brings every square back, as with a half turn or a mirror.
-pub fn Movement.is_own_reverse(self) -> Bool { @reverse() == self }
+pub fn Movement.is_own_reverse(self) -> Bool {
+  claim result == @undoes_itself()
+
+  @reverse() == self
+}
+
+pub spec fn Movement.undoes_itself(self) -> Bool {
+  match @turn {
+    :unturned => @down == 0 and @right == 0
+    :clockwise | :counterclockwise => false
+    :half_turn => true
+    :left_to_right => @down == 0
+    :top_to_bottom => @right == 0
+    :falling_diagonal => @down == -@right
+    :rising_diagonal => @down == @right
+  }
+}
 
 pub fn Movement.reverse(self) -> Movement {
   origin = Square { row: 0, column: 0 }

@@ -17,6 +17,24 @@ pub spec fn avoids_twin(squares: [Square], movement: Movement) -> Bool {
   }
 }
 
+// Whether adding a square would make a piece overlap its twin.
+pub spec fn clashes(squares: [Square], added: Square, movement: Movement) -> Bool {
+  movement.carries(added, added)
+    or any own in squares { movement.carries(own, added) or movement.carries(added, own) }
+}
+
+// Whether a piece has no way to grow from its square `own`.
+pub spec fn is_stuck_at(
+  squares: [Square],
+  own: Square,
+  allowed: Set<Square>,
+  movement: Movement,
+) -> Bool {
+  every next in allowed {
+    if next.touches(own) { squares.has(next) or clashes(squares, next, movement) }
+  }
+}
+
 pub type Piece { pub readonly squares: Set<Square> }
   claim @squares.size > 0 and is_connected(@squares.keys())
 
@@ -60,6 +78,8 @@ proof fn stays_connected(squares: [Square], added: Square) {
 // Whether the piece can take this square and still not overlap its twin, which is the piece after
 // the movement.
 pub fn Piece.has_room_for(self, square: Square, movement: Movement) -> Bool {
+  claim result == not clashes(@squares.keys(), square, movement)
+
   twin = movement.apply(square)
   twin != square and not @has(twin) and not @has(movement.undo(square))
 }
@@ -68,13 +88,52 @@ pub fn Piece.has_room_for(self, square: Square, movement: Movement) -> Bool {
 // twin.
 pub fn Piece.spread(edit self, allowed: Set<Square>, movement: Movement) {
   claim (old @squares).keys().is_prefix_of(@squares.keys())
+  claim every square in @squares { (old @squares).has(square) or allowed.has(square) }
+  claim if avoids_twin((old @squares).keys(), movement) { avoids_twin(@squares.keys(), movement) }
+  claim every own in @squares { is_stuck_at(@squares.keys(), own, allowed, movement) }
 
   var done = 0
   while done < @squares.size {
-    for neighbor in @squares.key_at(done).neighbors() {
+    invariant every i in 0..done {
+      is_stuck_at(@squares.keys(), @squares.keys()[i], allowed, movement)
+    }
+
+    spec before = @squares.keys()
+    neighbors = @squares.key_at(done).neighbors()
+    for at, neighbor in neighbors {
+      invariant before.is_prefix_of(@squares.keys())
+      invariant every next in neighbors[..at] {
+        if allowed.has(next) {
+          @squares.has(next) or clashes(@squares.keys(), next, movement)
+        }
+      }
+
       if allowed.has(neighbor) and @has_room_for(neighbor, movement) { _ = @attach(neighbor) }
     }
 
     done += 1
+  }
+}
+
+// A piece that has spread as far as it can holds any connected squares that start inside it, if
+// they're all allowed, and the allowed squares don't clash with each other.
+pub proof fn spreading_fills(
+  squares: [Square],
+  wanted: [Square],
+  allowed: Set<Square>,
+  movement: Movement,
+) {
+  require is_connected(wanted), wanted.size > 0, squares.has(wanted[0])
+  require every square in squares + wanted { allowed.has(square) }
+  require avoids_twin(allowed.keys(), movement)
+  require every own in squares { is_stuck_at(squares, own, allowed, movement) }
+  claim every square in wanted { squares.has(square) }
+  decreases wanted.size
+
+  last = wanted.size - 1
+  if last > 0 {
+    spreading_fills(squares, wanted[..last], allowed, movement)
+    prove not clashes(squares, wanted[last], movement)
+    prove squares.has(wanted[last])
   }
 }
