@@ -1,7 +1,7 @@
 // A solution, and the one check that every solution has to pass.
 import ./grid { Square }
 import ./movement { Movement }
-import ./piece { Piece, is_connected }
+import ./piece { Piece, avoids_twin, is_connected }
 import ./shape { Shape }
 
 // A piece and its twin lie inside the shape, and each square of the shape is in just one of them.
@@ -44,6 +44,11 @@ pub fn Cut.of(shape: Shape, take piece: Piece, movement: Movement) -> Cut? {
   }
 
   Cut { piece, movement }
+}
+
+pub proof fn solution_avoids_twin(shape: Shape, piece: [Square], movement: Movement) {
+  require is_solution(shape, piece, movement)
+  claim avoids_twin(piece, movement)
 }
 
 // Piece B needs no check of its own: it's connected, and it's exactly what piece A leaves.
