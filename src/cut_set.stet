@@ -49,8 +49,28 @@ pub fn CutSet.add(edit self, take cut: Cut) {
   if @keys.put(cut.piece.squares.keys().sorted()) { @cuts.push(cut) }
 }
 
-pub fn CutSet.add_all(edit self, take other: CutSet) {
-  for cut in other.cuts { @add(cut) }
+pub fn CutSet.add_all(edit self, other: CutSet) {
+  claim every cut in @cuts {
+    (any known in old @cuts { identical(cut, known) })
+      or (any added in other.cuts { identical(cut, added) })
+  }
+
+  claim every piece: List<Square> {
+    if includes(old @cuts, piece) or includes(other.cuts, piece) { includes(@cuts, piece) }
+  }
+
+  claim @cuts.size >= other.cuts.size
+
+  for at, cut in other.cuts {
+    invariant every i in 0..at { @keys.has(other.keys.keys()[i]) }
+    invariant every i in 0..at { includes(@cuts, other.cuts[i].squares()) }
+    invariant (old @cuts).size <= @cuts.size
+      and every i, known in old @cuts { identical(@cuts[i], known) }
+
+    @add(cut)
+  }
+
+  proof pigeonhole(other.keys.keys(), key => key, @keys.keys())
 }
 
 proof fn keys_tell_cuts_apart(one: Cut, other: Cut) {

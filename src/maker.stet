@@ -12,6 +12,7 @@ import ./solver
 pub type SquareCount = Int where it >= 8 and it % 2 == 0, "must be an even number, at least 8"
 
 pub type Puzzle { pub readonly shape: Shape, pub readonly cut: Cut, pub readonly guesses: Int }
+  claim solver.is_only_solution(@shape, @cut)
 
 // Returns none unless the shape has exactly one cut, and that one isn't obvious. The shape is
 // solved from scratch, since it may have other cuts than the one that it was grown from.
