@@ -26,10 +26,11 @@ pub proof fn opposite_squares_would_cross(
     turning_keeps_winding(piece, movement, far, near, far)
     turning_keeps_winding(piece, movement, near, far, near)
     turning_keeps_winding(piece, movement, near, far, far)
+
+    // Those four make these two windings equal, yet they end at opposite bearings.
     prove winding(piece, movement, far, near) == winding(piece, movement, near, far)
     winding_ends_at_bearing(piece, movement, far, near)
     winding_ends_at_bearing(piece, movement, near, far)
-    opposite_bearings(movement, piece[near], piece[far])
   }
 }
 
@@ -124,6 +125,8 @@ proof fn walks_commute(piece: [Square], movement: Movement, a: Int, b: Int) {
 
   if a > 0 {
     walks_commute(piece, movement, parent(piece, a), b)
+
+    // This is where it matters that the pieces don't overlap.
     steps_commute(movement, piece[parent(piece, a)], piece[a], piece[parent(piece, b)], piece[b])
   }
 }
@@ -139,27 +142,8 @@ spec fn are_opposite(movement: Movement, one: Square, other: Square) -> Bool {
   }
 }
 
-proof fn opposite_bearings(movement: Movement, one: Square, other: Square) {
-  require movement.turn is :clockwise | :counterclockwise, are_opposite(movement, one, other)
-  require not movement.carries(one, other)
-  claim bearing(movement, one, other) != bearing(movement, other, one)
-}
-
-// A step of piece B, seen from one square, is a step of piece A as the opposite one's twin sees it.
-proof fn turning_keeps_swing(
-  movement: Movement,
-  one: Square,
-  other: Square,
-  from: Square,
-  to: Square,
-) {
-  require movement.turn is :clockwise | :counterclockwise, are_opposite(movement, one, other)
-  require to.touches(from), not movement.carries(from, one), not movement.carries(to, one)
-  claim swing(bearing(movement, one, from), bearing(movement, one, to))
-    == swing(bearing(movement, from, other), bearing(movement, to, other))
-}
-
-// The same goes for a whole walk, to the square at `end`.
+// A walk through piece B, seen from one square, winds as far as the same walk through piece A does,
+// seen from the opposite square's twin.
 proof fn turning_keeps_winding(
   piece: [Square],
   movement: Movement,
@@ -177,6 +161,5 @@ proof fn turning_keeps_winding(
     before = parent(piece, end)
     turning_keeps_winding(piece, movement, one, other, before)
     walks_commute(piece, movement, one, end)
-    turning_keeps_swing(movement, piece[one], piece[other], piece[before], piece[end])
   }
 }

@@ -79,7 +79,6 @@ proof fn keys_tell_cuts_apart(one: Cut, other: Cut) {
 
   a = one.squares().sorted()
   b = other.squares().sorted()
-  permutation_distinct(a, one.squares(), square => square)
   permutation_distinct(b, other.squares(), square => square)
   if have_same_squares(one.squares(), other.squares()) {
     prove have_same_squares(a, b)

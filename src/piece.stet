@@ -65,14 +65,8 @@ pub fn Piece.attach(edit self, square: Square) -> Bool {
     == if result { (old @squares).keys() + [square] } else { (old @squares).keys() }
 
   if @has(square) or not @borders(square) { return false }
-  proof stays_connected(@squares.keys(), square)
   @squares.add(square)
   true
-}
-
-proof fn stays_connected(squares: [Square], added: Square) {
-  require is_connected(squares), any square in squares { added.touches(square) }
-  claim is_connected(squares + [added])
 }
 
 // Whether the piece can take this square and still not overlap its twin, which is the piece after
@@ -134,6 +128,5 @@ pub proof fn spreading_fills(
   if last > 0 {
     spreading_fills(squares, wanted[..last], allowed, movement)
     prove not clashes(squares, wanted[last], movement)
-    prove squares.has(wanted[last])
   }
 }

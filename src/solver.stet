@@ -63,13 +63,7 @@ pub fn solve(shape: Shape, limit: Limit) -> Solutions {
       if Turn.all[..turns_done].has(movement.turn) { cover(found.cuts, shape, movement) }
     }
 
-    spec before = found.cuts
     for target in shape.squares {
-      invariant every cut in found.cuts { cut.solves(shape) }
-      invariant every piece: List<Square> {
-        if includes(before, piece) { includes(found.cuts, piece) }
-      }
-
       invariant every movement: Movement {
         every tried in shape.squares {
           if movement.turn == turn
@@ -131,9 +125,6 @@ proof fn spread_finds_solution(
   require every own in piece { is_stuck_at(piece, own, forced, movement) }
   claim have_same_squares(piece, solution) and divides(shape, piece, movement)
 
-  solution_avoids_twin(shape, solution, movement)
-  prove avoids_twin(forced.keys(), movement)
-  prove every square in piece + solution { forced.has(square) }
   spreading_fills(piece, solution, forced, movement)
   prove have_same_squares(piece, solution)
 }

@@ -29,8 +29,6 @@ pub fn cuts_by_trading(shape: Shape, movement: Movement, limit: Int) -> CutSet {
   var found = CutSet(), done = 0
   found.add(complete(shape, Piece(shape.anchor()), movement) else return found)
   while done < found.size() {
-    invariant found.cuts.size > 0 and done <= found.cuts.size
-    invariant every cut in found.cuts { cut.solves(shape) and cut.movement == movement }
     invariant every i in 0..done {
       every given in found.cuts[i].squares() { has_traded(shape, found.cuts, found.cuts[i], given) }
     }
@@ -38,7 +36,6 @@ pub fn cuts_by_trading(shape: Shape, movement: Movement, limit: Int) -> CutSet {
     known = found.cuts[done]
     spec before = found.cuts
     for given in known.piece.squares {
-      invariant extends(found.cuts, before)
       invariant every cut in found.cuts { cut.solves(shape) and cut.movement == movement }
       invariant every square in known.piece.squares {
         _rest.has(square) or has_traded(shape, found.cuts, known, square)
@@ -50,10 +47,6 @@ pub fn cuts_by_trading(shape: Shape, movement: Movement, limit: Int) -> CutSet {
         spec added = cut
         found.add(cut)
         proof included_cut_holds(found.cuts, added)
-      }
-
-      prove has_traded(shape, found.cuts, known, given) by {
-        unfold has_traded(shape, found.cuts, known, given) 1
       }
 
       proof trades_are_kept(shape, earlier, found.cuts)

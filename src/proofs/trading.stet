@@ -91,21 +91,12 @@ proof fn trade_fits(shape: Shape, cut: Cut, kept: [Square], given: Square, taken
   claim fits(shape, kept + [taken], cut.movement)
 
   solution_avoids_twin(shape, cut.squares(), cut.movement)
-  prove shape.squares.has(taken) and fits(shape, kept, cut.movement)
-  prove not clashes(kept, taken, cut.movement)
 }
 
 // A square that isn't in a cut's piece A is the twin of one that is.
 proof fn missing_square_is_a_twin(shape: Shape, cut: Cut, square: Square) {
   require cut.solves(shape), shape.squares.has(square), not cut.piece.squares.has(square)
   claim any own in cut.squares() { cut.movement.carries(own, square) }
-}
-
-proof fn pairs_go_both_ways(movement: Movement) {
-  require movement.undoes_itself()
-  claim every one: Square {
-    every other: Square { movement.carries(one, other) == movement.carries(other, one) }
-  }
 }
 
 // Whether a piece has this square or its twin.
@@ -125,12 +116,7 @@ proof fn stuck_piece_divides(
   require every own in piece { is_stuck_at(piece, own, shape.squares, movement) }
   claim divides(shape, piece, movement)
 
-  pairs_go_both_ways(movement)
   stuck_piece_has_pairs(shape, piece, solution, movement, solution.size)
-  prove every square in shape.squares { has_pair(piece, square, movement) }
-  prove every square in piece {
-    any twin in shape.squares { movement.carries(square, twin) }
-  }
 }
 
 proof fn stuck_piece_has_pairs(
@@ -173,13 +159,6 @@ proof fn pairs_spread(
     shape.squares.has(twin)
   require every own in piece { is_stuck_at(piece, own, shape.squares, movement) }
   claim has_pair(piece, next, movement)
-
-  if piece.has(earlier) {
-    prove piece.has(next) or clashes(piece, next, movement)
-  } else if piece.first_where(own => movement.carries(own, earlier)) is some(own) {
-    prove twin.touches(own)
-    prove piece.has(twin) or clashes(piece, twin, movement)
-  }
 }
 
 // Once every square of every known cut has been traded, the list is complete.
@@ -225,19 +204,14 @@ proof fn trading_reaches_beginning(
   claim any cut in cuts { holds(cut, piece[..count]) }
   decreases count
 
-  if count == 1 {
-    prove holds(cuts[0], piece[..count])
-  } else {
+  if count > 1 {
     trading_reaches_beginning(shape, movement, cuts, piece, count - 1)
     solution_avoids_twin(shape, piece, movement)
     next = piece[count - 1]
     if cuts.first_where(cut => holds(cut, piece[..count - 1])) is some(cut) {
-      if cut.piece.squares.has(next) {
-        prove holds(cut, piece[..count])
-      } else {
+      if not cut.piece.squares.has(next) {
         missing_square_is_a_twin(shape, cut, next)
         if cut.squares().first_where(own => movement.carries(own, next)) is some(given) {
-          prove is_one_trade_away(shape, cut, given, piece[..count])
           use_trade(shape, cuts, cut, given, piece[..count])
         }
       }
