@@ -17,3 +17,19 @@
    gives it too.
 5. Every puzzle that is made has exactly one solution, and its cut isn't obvious.
 6. A hint is always true of the solution.
+
+## Other rules
+- A shape to be solved may have holes, or be in separate parts. Only its two pieces have to be
+  connected.
+- An empty line ends a drawing, and squares after it are refused. Write `.` for a row with no
+  squares.
+- Rows and columns in a hint count from the shape's own top and left, whatever margin was drawn.
+- If several movements give the same cut, the first is described: a slide, then a rotation, then a
+  flip.
+- Only a shape with one solution gets a grade or hints. A grade doesn't depend on which way up the
+  shape is.
+- A shape of up to 14 squares is always easy, since it's too small to have a false lead.
+- `make` takes an even size of 8 or more. It finds only three puzzles of 8 squares, and none of 10.
+- `make` never prints a shape twice in one run, even turned or flipped.
+- `make` gives up after 5,000 tries in a row that bring no new puzzle, and then prints no puzzles.
+  Its message says how many it had found.
