@@ -58,6 +58,7 @@ half a second for 1,000 squares, and a minute for 10,000, most of which is gradi
 ## What's proved
 These hold for every shape, whenever the solver returns. That it does return is only tested.
 - Each solution's pieces are connected through edges, match exactly and use every square once.
+  The last two are checked for every candidate, as the solver runs.
 - No solution is missed. If the solver says that it checked every movement, it has found every cut,
   under any rotation, reflection and shift. So a shape that it calls unique has no second solution,
   and one that it calls impossible has none.
