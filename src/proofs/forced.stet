@@ -96,7 +96,13 @@ proof fn walk_back(
   claim forced.has(square)
   decreases progress(movement, square)
 
+  // Without these two steps, the search takes several seconds.
   prove avoids_twin(piece, movement)
+  prove starts_chain(shape, movement, square) or any earlier in piece {
+    any twin in shape.squares {
+      movement.carries(earlier, twin) and movement.carries(twin, square)
+    }
+  }
 
   if shape.squares.keys().first_where(other => movement.carries(other, square)) is some(twin) {
     if piece.find_where(other => movement.carries(other, twin)) is some(earlier) {
@@ -104,6 +110,9 @@ proof fn walk_back(
         opposite_squares_would_cross(piece, movement, earlier, twin, piece.find(square) else 0)
       } else {
         walk_back(shape, movement, forced, piece, piece[earlier])
+
+        // The square is two steps after one that's now known to be forced.
+        prove follows(shape, movement, forced, square)
       }
     }
   }
