@@ -2,12 +2,49 @@
 import ./grid { Square }
 import ./movement { Turn }
 
-// The squares are in reading order. The top row and the leftmost column are both numbered 0.
+// Row by row from the top, and from left to right in each row.
+pub spec fn is_in_reading_order(squares: [Square]) -> Bool {
+  opaque
+  every j in 0..squares.size {
+    every i in 0..j {
+      squares[i].row < squares[j].row
+        or (squares[i].row == squares[j].row and squares[i].column < squares[j].column)
+    }
+  }
+}
+
+// The squares are inside a frame that starts at row 0 and column 0, and they touch each side of it.
+pub spec fn fits_frame(squares: [Square], height: Int, width: Int) -> Bool {
+  opaque
+  (every square in squares { 0 <= square.row < height and 0 <= square.column < width })
+    and (any square in squares { square.row == 0 })
+    and (any square in squares { square.column == 0 })
+    and (any square in squares { square.row == height - 1 })
+    and (any square in squares { square.column == width - 1 })
+}
+
+// The hints count rows and columns from the frame, and a picture only draws what's inside it.
 pub type Shape {
   pub readonly squares: Set<Square>,
   pub readonly height: Int,
   pub readonly width: Int,
 } where squares.size > 0
+  claim is_in_reading_order(@squares.keys())
+  claim fits_frame(@squares.keys(), @height, @width)
+
+// Whether `to` has just the squares of `from`, once they've all slid up and to the left this far.
+pub spec fn are_slid(from: [Square], to: [Square], up: Int, left: Int) -> Bool {
+  (every source in from {
+    any target in to {
+      target.row == source.row - up and target.column == source.column - left
+    }
+  })
+    and (every target in to {
+      any source in from {
+        target.row == source.row - up and target.column == source.column - left
+      }
+    })
+}
 
 pub type DrawingError =
   | no_squares
@@ -16,16 +53,35 @@ pub type DrawingError =
 
 // Moves the squares to the top left corner. Returns none if there aren't any.
 pub fn Shape.of(squares: [Square]) -> Shape? {
+  claim (result is none) == squares.is_empty()
+
+  // No square is lost or added, and they all slide together.
+  claim if result is some(shape) {
+    any up: Int {
+      any across: Int { are_slid(squares, shape.squares.keys(), up, across) }
+    }
+  }
+
   rows = squares.map(square => square.row)
   columns = squares.map(square => square.column)
   top = try rows.min()
   left = try columns.min()
   moved = squares.map(square => Square { row: square.row - top, column: square.column - left })
+  prove are_slid(squares, moved, top, left)
+  in_order = in_reading_order(moved)
+  prove are_slid(squares, in_order.keys(), top, left)
   Shape {
-    squares: Set.of(moved.sorted()),
+    squares: in_order,
     height: (try rows.max()) - top + 1,
     width: (try columns.max()) - left + 1,
   }
+}
+
+fn in_reading_order(squares: [Square]) -> Set<Square> {
+  claim is_in_reading_order(result.keys())
+  claim every square: Square { result.has(square) == squares.has(square) }
+
+  Set.of(squares.sorted())
 }
 
 // Reads a drawing in which # is a square, and a period or a space is a gap. An empty line ends the
@@ -53,7 +109,12 @@ pub fn Shape.has(self, square: Square) -> Bool { @squares.has(square) }
 
 // Returns the first square in reading order. Piece A is always the one that holds it, so a cut
 // can't appear a second time with its colors exchanged.
-pub fn Shape.anchor(self) -> Square { @squares.key_at(0) }
+pub fn Shape.anchor(self) -> Square {
+  claim result.row == 0 and @squares.has(result)
+  claim every square in @squares { square.row > 0 or square.column >= result.column }
+
+  @squares.key_at(0)
+}
 
 pub fn Shape.turned(self, turn: Turn) -> Shape {
   Shape.of(@squares.map(square => turn.apply(square))) else panic("turning loses no square")

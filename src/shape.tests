@@ -15,3 +15,11 @@ test "a drawing reads back as the same shape" (places: List<(i8, i8)>) {
   expect shape.size() == Set.of(places).size
   expect Shape.parse(shape.drawing()).squares.keys() == shape.squares.keys()
 }
+
+test "squares in any order, and with repeats, come out in reading order from the corner" {
+  places = [(7, -2), (5, 0), (5, -1), (7, -2), (6, -3)]
+  shape = Shape.of(places.map(((row, column)) => Square { row, column })) else panic("it has some")
+  expect shape.squares.map(square => (square.row, square.column))
+    == [(0, 2), (0, 3), (1, 0), (2, 1)]
+  expect shape.height == 3 and shape.width == 4
+}

@@ -83,6 +83,10 @@ fn trade(shape: Shape, cut: Cut, given: Square) -> Cut? {
   var piece = Piece(shape.anchor())
   proof solution_avoids_twin(shape, cut.squares(), cut.movement)
   piece.spread(kept, cut.movement)
+
+  // Without these two steps, the rest of the proof only just finishes.
+  prove kept.has(shape.anchor())
+  prove every square in piece.squares { kept.has(square) and cut.piece.squares.has(square) }
   prove every beginning: List<Square> {
     if is_one_trade_away(shape, cut, given, beginning) {
       every i in 0..beginning.size - 1 { piece.squares.has(beginning[i]) }
