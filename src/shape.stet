@@ -84,13 +84,41 @@ fn in_reading_order(squares: [Square]) -> Set<Square> {
   Set.of(squares.sorted())
 }
 
+// Whether a drawing has a # at this row and column.
+pub spec fn is_marked(lines: [Str], row: Int, column: Int) -> Bool {
+  0 <= row < lines.size and 0 <= column < lines[row].size and lines[row][column] == '#'
+}
+
 // Reads a drawing in which # is a square, and a period or a space is a gap. An empty line ends the
 // shape, so that a list of shapes isn't mistaken for a single one.
 pub fn Shape.parse(drawing: Str) -> Shape {
+  // The shape has a square for each #, and no others.
+  claim if succeeds {
+    any marks: List<Square> {
+      (every square: Square {
+        marks.has(square) == is_marked(drawing.lines(), square.row, square.column)
+      })
+        and any up: Int {
+          any across: Int { are_slid(marks, result.squares.keys(), up, across) }
+        }
+    }
+  }
+
   var squares = List<Square>(), has_ended = false
   for row, line in drawing.lines() {
+    invariant every square: Square {
+      squares.has(square)
+        == (square.row < row and is_marked(drawing.lines(), square.row, square.column))
+    }
+
     if line.is_empty() and not squares.is_empty() { has_ended = true }
     for column, symbol in line.bytes {
+      invariant every square: Square {
+        squares.has(square)
+          == ((square.row < row or (square.row == row and square.column < column))
+            and is_marked(drawing.lines(), square.row, square.column))
+      }
+
       match symbol {
         '#' if has_ended => fail DrawingError.second_shape(line: row + 1)
         '#' => squares.push(Square { row, column })
