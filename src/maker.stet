@@ -13,6 +13,7 @@ pub type SquareCount = Int where it >= 8 and it % 2 == 0, "must be an even numbe
 
 pub type Puzzle { pub readonly shape: Shape, pub readonly cut: Cut, pub readonly guesses: Int }
   claim solver.is_only_solution(@shape, @cut)
+  claim not obvious.is_obvious(@shape, @cut)
 
 // Returns none unless the shape has exactly one cut, and that one isn't obvious. The shape is
 // solved from scratch, since it may have other cuts than the one that it was grown from.

@@ -49,6 +49,16 @@ pub spec fn Movement.carries(self, from: Square, to: Square) -> Bool {
   }
 }
 
+// Whether the movement lays some squares exactly on these others.
+pub spec fn Movement.carries_onto(self, from: [Square], to: [Square]) -> Bool {
+  (every source in from {
+    any target in to { @carries(source, target) }
+  })
+    and (every target in to {
+      any source in from { @carries(source, target) }
+    })
+}
+
 // Returns the one movement with this turn that takes `from` to `to`.
 pub fn Movement.between(from: Square, to: Square, turn: Turn) -> Movement {
   claim result.turn == turn and result.carries(from, to)

@@ -1,13 +1,61 @@
 // What would let a person see a cut at a glance.
 import ./cut { Cut }
-import ./movement { Turn }
-import ./shape { Shape }
+import ./cut_set { have_same_squares }
+import ./grid { Square }
+import ./movement { Movement, Turn }
+import ./shape { Shape, turn_settles_shift }
+
+part proofs/obvious
 
 pub type Giveaway = symmetric_shape | straight_cut | short_cut
 
 type GridLine = above_row(Int) | left_of_column(Int)
 
+// Some rotation or reflection lays the shape exactly on itself.
+pub spec fn has_symmetry(shape: Shape) -> Bool {
+  any movement: Movement {
+    movement.turn != :unturned and movement.carries_onto(shape.squares.keys(), shape.squares.keys())
+  }
+}
+
+// Whether the cut parts a square from the one that's this far down and to the right of it.
+pub spec fn is_parted(shape: Shape, cut: Cut, square: Square, down: Int, right: Int) -> Bool {
+  any other in shape.squares {
+    other.row == square.row + down
+      and other.column == square.column + right
+      and cut.piece.squares.has(other) != cut.piece.squares.has(square)
+  }
+}
+
+// How much of the cut runs along the top of a row.
+pub spec fn length_above(shape: Shape, cut: Cut, row: Int) -> Int {
+  shape.squares.keys().count(square => square.row == row and is_parted(shape, cut, square, -1, 0))
+}
+
+// How much of the cut runs down the left of a column.
+pub spec fn length_beside(shape: Shape, cut: Cut, column: Int) -> Int {
+  shape.squares.keys()
+    .count(square => square.column == column and is_parted(shape, cut, square, 0, -1))
+}
+
+pub spec fn cut_length(shape: Shape, cut: Cut) -> Int {
+  shape.squares.keys().count(square => is_parted(shape, cut, square, -1, 0))
+    + shape.squares.keys().count(square => is_parted(shape, cut, square, 0, -1))
+}
+
+// The README's three rules.
+pub spec fn is_obvious(shape: Shape, cut: Cut) -> Bool {
+  opaque
+  length = cut_length(shape, cut)
+  has_symmetry(shape)
+    or (any row: Int { 3 * length_above(shape, cut, row) > 2 * length })
+    or (any column: Int { 3 * length_beside(shape, cut, column) > 2 * length })
+    or length * length < shape.squares.size
+}
+
 pub fn giveaway(shape: Shape, cut: Cut) -> Giveaway? {
+  claim (result is not none) == is_obvious(shape, cut)
+
   edges = edges_of(shape, cut)
   if is_symmetric(shape) {
     :symmetric_shape
@@ -21,12 +69,42 @@ pub fn giveaway(shape: Shape, cut: Cut) -> Giveaway? {
 }
 
 fn is_symmetric(shape: Shape) -> Bool {
-  Turn.all.any(turn => turn != :unturned and shape.turned(turn).squares == shape.squares)
+  claim result == has_symmetry(shape)
+
+  Turn.all.any(turn => turn != :unturned and is_kept_by(shape, turn))
+}
+
+fn is_kept_by(shape: Shape, turn: Turn) -> Bool {
+  claim result == any movement: Movement {
+    movement.turn == turn and movement.carries_onto(shape.squares.keys(), shape.squares.keys())
+  }
+
+  turned = shape.turned(turn)
+  proof symmetry_shows_when_turned(shape, turn, turned)
+  turned.squares == shape.squares
 }
 
 // A small jog doesn't hide a straight cut, so it's enough that over two thirds of it is on one
 // line.
 fn is_straight(edges: [GridLine]) -> Bool {
+  claim result
+    == (edges.is_empty()
+      or (any row: Int {
+        3 * edges.count(edge => edge == :above_row(row)) > 2 * edges.size
+      })
+      or (any column: Int {
+        3 * edges.count(edge => edge == :left_of_column(column)) > 2 * edges.size
+      }))
+
+  prove every line in edges {
+    match line {
+      :above_row(row) =>
+        edges.count(edge => edge == line) == edges.count(edge => edge == :above_row(row))
+      :left_of_column(column) =>
+        edges.count(edge => edge == line) == edges.count(edge => edge == :left_of_column(column))
+    }
+  }
+
   edges.is_empty() or edges.any(line => 3 * edges.count(edge => edge == line) > 2 * edges.size)
 }
 
@@ -35,8 +113,31 @@ fn is_short(edges: [GridLine], shape: Shape) -> Bool { edges.size * edges.size <
 
 // Returns the line that each edge of the cut lies on.
 fn edges_of(shape: Shape, cut: Cut) -> List<GridLine> {
+  claim result.size == cut_length(shape, cut)
+  claim every row: Int {
+    result.count(edge => edge == :above_row(row)) == length_above(shape, cut, row)
+  }
+
+  claim every column: Int {
+    result.count(edge => edge == :left_of_column(column)) == length_beside(shape, cut, column)
+  }
+
   var edges = List<GridLine>()
-  for square in shape.squares {
+  squares = shape.squares.keys()
+  for at, square in squares {
+    invariant edges.size
+      == squares[..at].count(done => is_parted(shape, cut, done, -1, 0))
+        + squares[..at].count(done => is_parted(shape, cut, done, 0, -1))
+    invariant every row: Int {
+      edges.count(edge => edge == :above_row(row))
+        == squares[..at].count(done => done.row == row and is_parted(shape, cut, done, -1, 0))
+    }
+
+    invariant every column: Int {
+      edges.count(edge => edge == :left_of_column(column))
+        == squares[..at].count(done => done.column == column and is_parted(shape, cut, done, 0, -1))
+    }
+
     is_in_a = cut.piece.has(square)
     [above, left, _, _] = square.neighbors()
     if shape.has(above) and cut.piece.has(above) != is_in_a { edges.push(:above_row(square.row)) }

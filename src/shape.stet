@@ -1,6 +1,8 @@
 // The shape that is to be cut, and the drawing that it's read from.
 import ./grid { Square }
-import ./movement { Turn }
+import ./movement { Movement, Turn }
+
+part proofs/shape
 
 // Row by row from the top, and from left to right in each row.
 pub spec fn is_in_reading_order(squares: [Square]) -> Bool {
@@ -145,7 +147,50 @@ pub fn Shape.anchor(self) -> Square {
 }
 
 pub fn Shape.turned(self, turn: Turn) -> Shape {
-  Shape.of(@squares.map(square => turn.apply(square))) else panic("turning loses no square")
+  claim any movement: Movement {
+    movement.turn == turn and movement.carries_onto(@squares.keys(), result.squares.keys())
+  }
+
+  squares = @squares.map(square => turn.apply(square))
+  turned = Shape.of(squares) else panic("turning loses no square")
+  prove Movement { turn, down: 0, right: 0 }.carries_onto(@squares.keys(), squares)
+  prove every up: Int {
+    every across: Int {
+      if are_slid(squares, turned.squares.keys(), up, across) {
+        any movement: Movement {
+          movement.turn == turn and movement.carries_onto(@squares.keys(), turned.squares.keys())
+        }
+      }
+    }
+  } by {
+    turn_then_slide(self, turn, squares, turned, up, across)
+  }
+
+  turned
+}
+
+// Every shape lies against row 0 and column 0, so the turn settles where a movement can lay one.
+pub proof fn turn_settles_shift(
+  shape: Shape,
+  one: Movement,
+  first: Shape,
+  other: Movement,
+  second: Shape,
+) {
+  require one.turn == other.turn
+  require one.carries_onto(shape.squares.keys(), first.squares.keys())
+  require other.carries_onto(shape.squares.keys(), second.squares.keys())
+  claim one == other
+  claim first.squares == second.squares
+
+  prove are_slid(
+    first.squares.keys(),
+    second.squares.keys(),
+    one.down - other.down,
+    one.right - other.right,
+  )
+  prove one.down == other.down
+  prove one.right == other.right
 }
 
 // Returns a drawing that `parse` reads.
