@@ -1,10 +1,7 @@
 import ./model { Place }
 
-// Returns twice the middle of each edge between two pieces.
-fn seam(first: [Place], second: [Place]) -> List<Place> {
-  first.flat_map(a => {
-    second.filter(b => (a.0 - b.0).abs() + (a.1 - b.1).abs() == 1).map(b => (a.0 + b.0, a.1 + b.1))
-  })
+fn piece_of(puzzle: Puzzle) -> List<Place> {
+  puzzle.cut.piece.squares.map(square => (square.row, square.column)).sorted()
 }
 
 test "by the model, each puzzle is new and has one solution, which isn't obvious" {
@@ -12,11 +9,11 @@ test "by the model, each puzzle is new and has one solution, which isn't obvious
   var earlier = List<List<Place>>()
   for puzzle in make(each(1, 2), size, none, 25) {
     places = model.places_in(puzzle.shape.drawing())
-    first = puzzle.cut.piece.squares.map(square => (square.row, square.column)).sorted()
+    first = piece_of(puzzle)
     expect places.size == size and model.is_in_one_piece(places)
     expect model.all_solutions(places) == [first]
 
-    edges = seam(first, places.filter(place => not first.has(place)))
+    edges = model.seam(places, first)
     expect edges.size >= 4
     for (y, x) in edges {
       // An odd number is on a line of the grid.
@@ -31,6 +28,30 @@ test "by the model, each puzzle is new and has one solution, which isn't obvious
   }
 
   expect earlier.size == 25
+}
+
+test "by the model, a puzzle of ordinary size is solid and new, and its cut isn't obvious" {
+  (size, count) = each((18, 60), (24, 100), (30, 60), (50, 20), (100, 4))
+  puzzles = make(3, size, none, count)
+  expect puzzles.size == count
+
+  var earlier = Set<List<Place>>()
+  for puzzle in puzzles {
+    places = model.places_in(puzzle.shape.drawing())
+    first = piece_of(puzzle)
+    expect places.size == size and model.is_in_one_piece(places) and not model.has_hole(places)
+    expect model.are_twins(first, places.filter(place => not first.has(place)))
+    expect not model.is_obvious(places, first)
+    expect not earlier.has(places)
+    earlier.extend(model.layouts(places))
+  }
+}
+
+test "by the model, a puzzle of the default size has one solution" {
+  for puzzle in make(4, 24, each(Grade.all), 5) {
+    places = model.places_in(puzzle.shape.drawing())
+    expect model.solutions_by_growing(places) == [piece_of(puzzle)]
+  }
 }
 
 test "each grade can be asked for" {

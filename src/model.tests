@@ -70,3 +70,98 @@ pub fn in_corner(places: [Place]) -> List<Place> {
   left = places.map(place => place.1).min() else return []
   places.map(((row, column)) => (row - top, column - left)).sorted()
 }
+
+// Returns the same as `all_solutions`, but only tries the connected pieces, so that it can manage
+// 24 squares.
+pub fn solutions_by_growing(places: [Place]) -> List<List<Place>> {
+  touching = places.map(place => {
+    var bits = 0
+    for index, other in places {
+      if do_touch(place, other) { bits |= 1 << index }
+    }
+
+    bits
+  })
+
+  var solutions = List<List<Place>>()
+
+  // Each has a bit for the places that are in the piece, that touch it and that are ruled out.
+  var pieces: List<(Int, Int, Int)> = [(1, touching[0], 0)]
+  while pieces.pop() is some((taken, around, refused)) {
+    choices = around & ~taken & ~refused
+    if 2 * u64(taken).count_ones() == places.size {
+      var first = List<Place>(), second = List<Place>()
+      for index, place in places {
+        if (taken >> index) & 1 == 1 { first.push(place) } else { second.push(place) }
+      }
+
+      if box_sides(first) == box_sides(second) and are_twins(first, second) {
+        solutions.push(first)
+      }
+    } else if choices != 0 {
+      next = Int(u64(choices).trailing_zeros())
+      pieces.push((taken, around, refused | (1 << next)))
+      pieces.push((taken | (1 << next), around | touching[next], refused))
+    }
+  }
+
+  solutions.sorted()
+}
+
+fn do_touch(a: Place, b: Place) -> Bool { (a.0 - b.0).abs() + (a.1 - b.1).abs() == 1 }
+
+// Returns the top, left, bottom and right of some places.
+fn bounds(places: [Place]) -> (Int, Int, Int, Int) {
+  var top = places[0].0, left = places[0].1, bottom = top, right = left
+  for (row, column) in places {
+    top = min(top, row)
+    left = min(left, column)
+    bottom = max(bottom, row)
+    right = max(right, column)
+  }
+
+  (top, left, bottom, right)
+}
+
+// Returns the sides of the box around some places, with the shorter one first.
+fn box_sides(places: [Place]) -> (Int, Int) {
+  (top, left, bottom, right) = bounds(places)
+  (min(bottom - top, right - left), max(bottom - top, right - left))
+}
+
+// Whether some gap can't be reached from outside, through the edges of other gaps.
+pub fn has_hole(places: [Place]) -> Bool {
+  (top, left, bottom, right) = bounds(places)
+  var gaps = List<Place>()
+  for row in top - 1..=bottom + 1 {
+    for column in left - 1..=right + 1 {
+      if not places.has((row, column)) { gaps.push((row, column)) }
+    }
+  }
+
+  not is_in_one_piece(gaps)
+}
+
+pub fn is_symmetric(places: [Place]) -> Bool { Set.of(layouts(places)).size < 8 }
+
+// Returns twice the middle of each edge between a piece and the rest of a shape.
+pub fn seam(places: [Place], first: [Place]) -> List<Place> {
+  first.flat_map(a => {
+    places.filter(b => do_touch(a, b) and not first.has(b)).map(b => (a.0 + b.0, a.1 + b.1))
+  })
+}
+
+// Returns how many of a seam's edges are on its best line. An odd number is on a line of the grid.
+pub fn most_in_line(edges: [Place]) -> Int {
+  edges
+      .map(((y, x)) => edges.count(edge => if y % 2 == 1 { edge.0 == y } else { edge.1 == x }))
+      .max()
+    else 0
+}
+
+pub fn is_obvious(places: [Place], first: [Place]) -> Bool {
+  edges = seam(places, first)
+  is_symmetric(places)
+    or F64(most_in_line(edges)) > F64(2 * edges.size) / 3.0
+    or F64(edges.size) < F64(places.size).sqrt()
+}

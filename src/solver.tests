@@ -83,6 +83,17 @@ test "twins of eight squares agree with the model" (
   if first != second { expect count_checked(first + second) >= 1 }
 }
 
+test "twins of twelve squares agree with the model" {
+  turn = each(Turn.all)
+  for seed, (down, right) in [(0, 3), (2, 2), (3, 1), (-1, 4), (1, -2), (3, 0)] {
+    (first, second) = hidden_twins(seed, Movement { turn, down, right }, 12)
+    if first == second { continue }
+    shape = shape_of(first + second)
+    expect solve(shape, 10_000).cuts.map(cut => places_of(cut.piece.squares)).sorted()
+      == model.solutions_by_growing(places_of(shape.squares))
+  }
+}
+
 test "the solutions of larger twins are twins" (seed: Int, turn: Turn, down: Shift, right: Shift) {
   (first, second) = hidden_twins(seed, Movement { turn, down, right }, 30)
   if first == second { return }
