@@ -1,3 +1,6 @@
+import random
+import ./grower
+import ./model
 import ./solver
 
 // Judges the only cut of a shape, which has to be the same however the shape is turned.
@@ -24,4 +27,39 @@ test "a bent cut through a narrow neck is obvious" {
 
 test "a long, bent cut of an irregular shape isn't obvious" {
   expect judge("###\n###\n..#\n..#") is none
+}
+
+test "of 24 squares, a cut of 4 edges is a neck and one of 5 isn't" {
+  expect judge("#####\n.#####\n..####\n...#####\n..#####") == :short_cut
+  expect judge("....#\n...###\n...####\n..#######\n.######\n###") is none
+}
+
+test "a cut of 6 edges is a neck of 38 squares, but not of exactly 36" {
+  expect judge("..###\n#######\n.########\n.#######\n.###.###\n.#.#.###\n.....#.#") == :short_cut
+  expect judge(".....##\n.#.######\n.#######\n########\n#######\n.###..#\n.#") is none
+}
+
+test "5 edges of 7 on one line are straight, but exactly two thirds aren't" {
+  expect judge("##\n##\n######\n######\n####\n" + "...#\n".repeat(4)) == :straight_cut
+  expect judge("##\n########\n########\n##....##\n......##") is none
+}
+
+test "the model finds the same cuts obvious, at ordinary sizes" {
+  size = each(16, 24, 36, 50)
+  var rng = random.new(1), necks = 0, narrowly_kept = 0
+  for _ in 0..600 {
+    shape = grower.grow_shape(edit rng, size) else continue
+    cut = solver.solve(shape, 1).unique() else continue
+    places = model.places_in(shape.drawing())
+    first = cut.piece.squares.map(square => (square.row, square.column))
+    verdict = giveaway(shape, cut)
+    expect (verdict is not none) == model.is_obvious(places, first)
+
+    length = model.seam(places, first).size
+    if verdict == :short_cut and (length + 1).pow(2) >= size { necks += 1 }
+    if verdict is none and (length - 1).pow(2) < size { narrowly_kept += 1 }
+  }
+
+  // Cuts were tried on both sides of the neck's limit.
+  expect necks > 0 and narrowly_kept > 0
 }
