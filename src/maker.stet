@@ -31,10 +31,16 @@ pub data GaveUp { made: Int }
 
 // Returns `count` puzzles, none of which is another one turned or flipped. With no grade, any will
 // do.
-pub fn make(seed: Int, size: SquareCount, grade: Grade?, count: Int) -> List<Puzzle> {
+pub fn make(
+  seed: Int,
+  size: SquareCount,
+  grade: Grade?,
+  count: Int,
+  max_misses: Int = patience,
+) -> List<Puzzle> {
   var rng = random.new(seed), puzzles = List<Puzzle>(), tried = Set<Text>(), misses = 0
   while puzzles.size < count {
-    if misses == patience { fail GaveUp { made: puzzles.size } }
+    if misses == max_misses { fail GaveUp { made: puzzles.size } }
     misses += 1
 
     shape = grower.grow_shape(edit rng, size) else continue

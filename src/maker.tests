@@ -71,6 +71,53 @@ test "a request that can't be met gives up" {
   expect make(1, 8, none, 1000) fails GaveUp { .. }
 }
 
+// Goes through the shapes that a seed grows, and returns each one that the model takes for a new
+// puzzle, with the number of tries since the one before.
+fn puzzles_by_model(seed: Int, size: Int, count: Int) -> List<(Text, Int)> {
+  var rng = random.new(seed), seen = Set<List<Place>>(), found = List<(Text, Int)>(), tries = 0
+  while found.size < count {
+    tries += 1
+    drawing = (grower.grow_shape(edit rng, size) else continue).drawing()
+    places = model.places_in(drawing)
+    if seen.has(places) { continue }
+    seen.extend(model.layouts(places))
+    if model.solutions_by_growing(places) is [first] and not model.is_obvious(places, first) {
+      found.push((drawing, tries))
+      tries = 0
+    }
+  }
+
+  found
+}
+
+test "every good shape is kept, and only misses in a row end the search" {
+  (seed, size) = each((1, 12), (2, 12), (3, 16))
+  expected = puzzles_by_model(seed, size, 20)
+  waits = expected.map(((_, tries)) => tries)
+  longest = waits.max() else panic("it found some")
+  expect waits.sum() > longest
+  expect make(seed, size, none, 20, max_misses: longest).map(puzzle => puzzle.shape.drawing())
+    == expected.map(((drawing, _)) => drawing)
+
+  // With one try too few for some puzzle, it stops at the first that takes so long.
+  for wait in Set.of(waits) {
+    made = make(seed, size, none, 20, max_misses: wait - 1).size catch gave_up { gave_up.made }
+    expect made == waits.find_where(tries => tries >= wait)
+  }
+}
+
+test "a search may take over 5,000 tries in all" {
+  expected = puzzles_by_model(7, 12, 28)
+  expect expected.sum(((_, tries)) => tries) > 5000
+  expect make(7, 12, none, 28).map(puzzle => puzzle.shape.drawing())
+    == expected.map(((drawing, _)) => drawing)
+}
+
+test "giving up says how many were found: three of 8 squares, and none of 10" {
+  expect make(1, 8, none, 4) fails GaveUp { made: 3 }
+  expect make(1, 10, none, 1) fails GaveUp { made: 0 }
+}
+
 test "a shape with several cuts, or an obvious one, isn't a puzzle" {
   expect Puzzle.of(Shape.parse("####\n####")) is none
   expect Puzzle.of(Shape.parse("####\n.##.")) is none
