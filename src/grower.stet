@@ -1,10 +1,13 @@
 // Grows a shape from two hidden twins.
 import graph
 import random { Rng }
+import ./cut_set { have_same_squares }
 import ./grid { Square }
 import ./movement { Movement, Turn }
-import ./piece { Piece }
+import ./piece { Piece, avoids_twin, is_connected }
 import ./shape { Shape }
+
+part proofs/grower
 
 // A half turn is left out, because it always makes a symmetric shape.
 const turns: List<Turn> = Turn.all.filter(turn => turn != :half_turn)
@@ -15,10 +18,31 @@ const turns: List<Turn> = Turn.all.filter(turn => turn != :half_turn)
 const least_stickiness = 1.3
 const most_stickiness = 2.5
 
+// The squares can be listed so that each touches an earlier one.
+pub spec fn is_in_one_part(shape: Shape) -> Bool {
+  opaque
+  any order: List<Square> {
+    is_connected(order) and have_same_squares(order, shape.squares.keys())
+  }
+}
+
+// Every gap in the shape's frame is joined to the outside, through the edges of other gaps.
+pub spec fn has_no_holes(shape: Shape) -> Bool {
+  opaque
+  any gaps: List<Square> {
+    gaps.size > 0 and gaps[0].row < 0 and is_connected(gaps) and every square: Square {
+      if 0 <= square.row < shape.height and 0 <= square.column < shape.width {
+        gaps.has(square) != shape.squares.has(square)
+      }
+    }
+  }
+}
+
 // Returns a shape of this many squares that can be cut into twins. Returns none if this try got
 // stuck, or if the shape isn't one solid part.
 pub fn grow_shape(edit rng: Rng, size: Int) -> Shape? {
   require size >= 2 and size % 2 == 0
+  claim if result is some(shape) { is_in_one_part(shape) and has_no_holes(shape) }
 
   // The twins start about as far apart as they'll be wide, so that they're likely to meet.
   reach = (size / 2).isqrt()
@@ -59,15 +83,28 @@ fn contacts(piece: Piece, movement: Movement, square: Square) -> Int {
 
 // Whether a shape is in one part and has no holes, not even one that's open at a corner.
 fn is_solid(shape: Shape) -> Bool {
+  claim if result { is_in_one_part(shape) and has_no_holes(shape) }
+
   inside =
     graph.reachable([shape.anchor()], square => square.neighbors().filter(near => shape.has(near)))
 
   // The outside is followed around a margin of one square.
+  area = (shape.height + 2) * (shape.width + 2)
   outside = graph.reachable([Square { row: -1, column: -1 }], square => {
     square.neighbors().filter(near => {
       -1 <= near.row <= shape.height and -1 <= near.column <= shape.width and not shape.has(near)
     })
   })
 
-  inside.size + outside.size == (shape.height + 2) * (shape.width + 2)
+  prove every square in inside { shape.squares.has(square) }
+  prove every square in inside {
+    0 <= square.row < shape.height and 0 <= square.column < shape.width
+  }
+
+  prove every square in outside { is_near(shape, square) and not shape.squares.has(square) }
+  prove is_connected(inside.keys())
+  prove is_connected(outside.keys())
+  prove outside.keys()[0].row < 0
+  proof counting_leaves_nothing_out(shape, inside.keys(), outside.keys())
+  inside.size + outside.size == area
 }

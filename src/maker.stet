@@ -18,6 +18,8 @@ pub type Puzzle { pub readonly shape: Shape, pub readonly cut: Cut, pub readonly
 // Returns none unless the shape has exactly one cut, and that one isn't obvious. The shape is
 // solved from scratch, since it may have other cuts than the one that it was grown from.
 fn Puzzle.of(shape: Shape) -> Puzzle? {
+  claim if result is some(puzzle) { identical(puzzle.shape, shape) }
+
   cut = try solver.solve(shape, 1).unique()
   if obvious.giveaway(shape, cut) is not none { return none }
   Puzzle { shape, cut, guesses: grading.count_guesses(shape) }
@@ -38,6 +40,12 @@ pub fn make(
   count: Int,
   max_misses: Int = patience,
 ) -> List<Puzzle> {
+  claim if succeeds {
+    every puzzle in result {
+      grower.is_in_one_part(puzzle.shape) and grower.has_no_holes(puzzle.shape)
+    }
+  }
+
   var rng = random.new(seed), puzzles = List<Puzzle>(), tried = Set<Text>(), misses = 0
   while puzzles.size < count {
     if misses == max_misses { fail GaveUp { made: puzzles.size } }
