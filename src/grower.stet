@@ -42,6 +42,7 @@ pub spec fn has_no_holes(shape: Shape) -> Bool {
 // stuck, or if the shape isn't one solid part.
 pub fn grow_shape(edit rng: Rng, size: Int) -> Shape? {
   require size >= 2 and size % 2 == 0
+  claim if result is some(shape) { shape.squares.size == size }
   claim if result is some(shape) { is_in_one_part(shape) and has_no_holes(shape) }
 
   // The twins start about as far apart as they'll be wide, so that they're likely to meet.
@@ -58,12 +59,19 @@ pub fn grow_shape(edit rng: Rng, size: Int) -> Shape? {
 }
 
 fn grow_piece(edit rng: Rng, movement: Movement, size: Int) -> Piece? {
+  require size >= 1
+  claim if result is some(piece) {
+    piece.squares.size == size and avoids_twin(piece.squares.keys(), movement)
+  }
+
   start = Square { row: 0, column: 0 }
   if movement.apply(start) == start { return none }
 
   stickiness = least_stickiness + rng.float() * (most_stickiness - least_stickiness)
   var piece = Piece(start), frontier = Set.of(start.neighbors())
   while piece.size() < size {
+    invariant piece.squares.size <= size and avoids_twin(piece.squares.keys(), movement)
+
     frontier.retain(square => not piece.has(square) and piece.has_room_for(square, movement))
     weights = frontier.map(square => stickiness.powi(contacts(piece, movement, square)))
     chosen = frontier.key_at(try rng.weighted(weights))

@@ -18,7 +18,9 @@ pub type Puzzle { pub readonly shape: Shape, pub readonly cut: Cut, pub readonly
 // Returns none unless the shape has exactly one cut, and that one isn't obvious. The shape is
 // solved from scratch, since it may have other cuts than the one that it was grown from.
 fn Puzzle.of(shape: Shape) -> Puzzle? {
-  claim if result is some(puzzle) { identical(puzzle.shape, shape) }
+  claim if result is some(puzzle) {
+    identical(puzzle.shape, shape) and puzzle.guesses == grading.count_guesses(shape)
+  }
 
   cut = try solver.solve(shape, 1).unique()
   if obvious.giveaway(shape, cut) is not none { return none }
@@ -40,6 +42,15 @@ pub fn make(
   count: Int,
   max_misses: Int = patience,
 ) -> List<Puzzle> {
+  // They're what was asked for.
+  claim if succeeds {
+    result.size == max(count, 0) and every puzzle in result {
+      puzzle.shape.squares.size == size
+        and puzzle.guesses == grading.count_guesses(puzzle.shape)
+        and (grade is none or grade == grading.grade_for(puzzle.guesses))
+    }
+  }
+
   claim if succeeds {
     every puzzle in result {
       grower.is_in_one_part(puzzle.shape) and grower.has_no_holes(puzzle.shape)

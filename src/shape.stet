@@ -57,6 +57,10 @@ pub type DrawingError =
 pub fn Shape.of(squares: [Square]) -> Shape? {
   claim (result is none) == squares.is_empty()
 
+  claim if result is some(shape) and squares.all_distinct(square => square) {
+    shape.squares.size == squares.size
+  }
+
   // No square is lost or added, and they all slide together.
   claim if result is some(shape) {
     any up: Int {
@@ -82,6 +86,7 @@ pub fn Shape.of(squares: [Square]) -> Shape? {
 fn in_reading_order(squares: [Square]) -> Set<Square> {
   claim is_in_reading_order(result.keys())
   claim every square: Square { result.has(square) == squares.has(square) }
+  claim if squares.all_distinct(square => square) { result.size == squares.size }
 
   Set.of(squares.sorted())
 }
