@@ -165,3 +165,93 @@ pub fn is_obvious(places: [Place], first: [Place]) -> Bool {
     or F64(most_in_line(edges)) > F64(2 * edges.size) / 3.0
     or F64(edges.size) < F64(places.size).sqrt()
 }
+
+// Returns each of the eight ways to turn a place, always in the same order.
+fn turnings(place: Place) -> [Place; 8] {
+  (y, x) = place
+  [(y, x), (x, -y), (-y, -x), (-x, y), (y, -x), (-x, -y), (-y, x), (x, y)]
+}
+
+// A movement, as where it takes these three places.
+type Landing = List<Place>
+const probes: List<Place> = [(0, 0), (0, 1), (1, 0)]
+
+fn moved(landing: Landing, place: Place) -> Place {
+  [origin, across, down] = landing else panic("a landing has three places")
+  (
+    origin.0 + place.1 * (across.0 - origin.0) + place.0 * (down.0 - origin.0),
+    origin.1 + place.1 * (across.1 - origin.1) + place.0 * (down.1 - origin.1),
+  )
+}
+
+// Returns every movement that takes one of the places to one of them.
+fn movements_within(places: [Place]) -> Set<Landing> {
+  var landings = Set<Landing>()
+  for way in 0..8 {
+    for from in places {
+      for to in places {
+        landings.add(probes.map(probe => {
+          (down, right) = turnings((probe.0 - from.0, probe.1 - from.1))[way]
+          (to.0 + down, to.1 + right)
+        }))
+      }
+    }
+  }
+
+  landings
+}
+
+// Returns the size of the largest connected twins that a movement's forced squares make.
+fn twin_size(places: [Place], landing: Landing) -> Int {
+  has_twins =
+    places.filter(place => moved(landing, place) != place and places.has(moved(landing, place)))
+
+  // Such a movement forces nothing, so a piece may take either square of each pair that it reaches.
+  if probes.all(probe => moved(landing, moved(landing, probe)) == probe) {
+    return largest_group(has_twins, (a, b) => do_touch(a, b) or moved(landing, a) == b) / 2
+  }
+
+  // A square that nothing lands on is in A. What A lands on is in B, and what B lands on is in A.
+  var is_in_a = Map<Place, Bool>(), known = -1
+  while known < is_in_a.size {
+    known = is_in_a.size
+    for place in places {
+      if places.first_where(source => moved(landing, source) == place) is some(source) {
+        if is_in_a.get(source) is some(was_in_a) { is_in_a[place] = not was_in_a }
+      } else {
+        is_in_a[place] = true
+      }
+    }
+  }
+
+  largest_group(has_twins.filter(place => is_in_a.get(place) == true), do_touch)
+}
+
+fn largest_group(places: [Place], are_joined: fn(Place, Place) -> Bool) -> Int {
+  var left = copy places, largest = 0
+  while left.pop() is some(start) {
+    var group: List<Place> = [start], done = 0
+    while done < group.size {
+      group.extend(left.filter(place => are_joined(group[done], place)))
+      left.retain(place => not group.has(place))
+      done += 1
+    }
+
+    largest = max(largest, group.size)
+  }
+
+  largest
+}
+
+// Counts a shape's guesses as the README describes them.
+pub fn guesses(places: [Place]) -> Int {
+  var leads = List<Landing>()
+  for landing in movements_within(places) {
+    size = twin_size(places, landing)
+    covered = F64(2 * size) / F64(places.size)
+    is_reverse_of_lead = leads.any(lead => landing.map(place => moved(lead, place)) == probes)
+    if size >= 7 and 0.75 <= covered < 1.0 and not is_reverse_of_lead { leads.push(landing) }
+  }
+
+  leads.size + 1
+}
