@@ -1,7 +1,6 @@
 // Draws shapes and cuts with box-drawing characters, so that the squares look square.
 import ./cut { Cut }
 import ./grid { Square }
-import ./movement { Movement }
 import ./shape { Shape }
 
 // A wall is drawn wherever two regions meet.
@@ -14,7 +13,8 @@ pub fn of_shape(shape: Shape) -> Text { draw(shape, _ => :uncut, _ => unlabeled)
 
 // Draws both pieces, and the cut between them.
 pub fn of_cut(shape: Shape, cut: Cut) -> Text {
-  labels = label_twins(shape, cut.piece.squares.keys(), cut.movement)
+  twins = cut.piece.squares.map(square => cut.movement.apply(square))
+  labels = label_twins(cut.piece.squares.keys(), twins)
   draw(
     shape,
     square => if cut.piece.has(square) { :piece_a } else { :piece_b },
@@ -23,18 +23,20 @@ pub fn of_cut(shape: Shape, cut: Cut) -> Text {
 }
 
 // Draws the uncut shape, with letters on some squares of piece A and on their twins.
-pub fn of_beginning(shape: Shape, known: [Square], movement: Movement) -> Text {
-  labels = label_twins(shape, known, movement)
+pub fn of_beginning(shape: Shape, in_a: [Square], in_b: [Square]) -> Text {
+  labels = label_twins(in_a, in_b)
   draw(shape, _ => :uncut, square => labels.get(square) else unlabeled)
 }
 
-// The anchor and its twin each get a star.
-fn label_twins(shape: Shape, in_piece_a: [Square], movement: Movement) -> Map<Square, Text> {
+// The first square of each list gets a star. Those are the anchor and its twin.
+fn label_twins(in_a: [Square], in_b: [Square]) -> Map<Square, Text> {
   var labels = Map<Square, Text>()
-  for square in in_piece_a {
-    star = if square == shape.anchor() { "*" } else { " " }
-    labels[square] = "A{star}"
-    labels[movement.apply(square)] = "B{star}"
+  for at, square in in_a {
+    labels[square] = if at == 0 { "A*" } else { "A " }
+  }
+
+  for at, square in in_b {
+    labels[square] = if at == 0 { "B*" } else { "B " }
   }
 
   labels
