@@ -115,6 +115,13 @@ test "each level adds a hint" with scenarios {
   })
 }
 
+test "a hint counts from the shape's own corner, whatever its margin" with scenarios {
+  with_tool(() => {
+    expect run_command("hint --level 3", input: "\n.....\n..###\n  ###\n....#\n    #.\n.\n")
+      == run_command("hint --level 3", input: hook)
+  })
+}
+
 test "hints need exactly one solution" with scenarios {
   with_tool(() => {
     expect run_command("hint", input: "###")
@@ -151,6 +158,22 @@ test "a booklet names the seed that makes it again" with scenarios {
     booklet = run_command("make")
     seed = booklet.stdout.lines()[0].trim_prefix("PUZZLES (seed ").trim_suffix(")")
     expect run_command("make --seed {seed}") == booklet
+  })
+}
+
+test "with no options, make gives one puzzle of 24 squares" with scenarios {
+  with_tool(() => {
+    drawing = run_command("make --bare").stdout
+    expect drawing.count("#") == 24 and not drawing.contains("\n\n")
+  })
+}
+
+test "make prints no puzzles if it finds too few" with scenarios {
+  with_tool(() => {
+    expect run_command("make --squares 8 --count 4 --seed 1") == refusal(
+      1,
+      "found 3 of 4 puzzles, then none in 5000 tries: try another size, grade or count",
+    )
   })
 }
 

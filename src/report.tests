@@ -1,4 +1,5 @@
 import random
+import ./grid { Square }
 import ./grower
 import ./model { Place }
 import ./solver
@@ -52,4 +53,65 @@ test "following a printed solution carries its A squares onto its B squares" {
   }
 
   expect turns.size == 8
+}
+
+// Returns the model's shapes that fit in three rows of four, each against the top left corner.
+fn small_shapes() -> Set<List<Place>> {
+  var shapes = Set<List<Place>>()
+  for mask in 1..(1 << 12) {
+    var places = List<Place>()
+    for index in 0..12 {
+      if (mask >> index) & 1 == 1 { places.push((index / 4, index % 4)) }
+    }
+
+    shapes.add(model.in_corner(places))
+  }
+
+  shapes
+}
+
+fn shape_of(places: [Place]) -> Shape {
+  Shape.of(places.map(((row, column)) => Square { row, column })) else panic("it has no squares")
+}
+
+test "the printed verdict has the model's count, and only a unique solution is graded" {
+  limit = each(1, 2, 10)
+  for places in small_shapes() {
+    shape = shape_of(places)
+    printed = of_solutions(shape, solver.solve(shape, limit))
+    count = model.all_solutions(places).size
+    expected = match count {
+      0 => "No solution."
+      1 => "Unique solution."
+      _ if count > limit => "More than {limit} solution"
+      else => "{count} solutions."
+    }
+
+    expect printed.starts_with(expected)
+    expect printed.contains("Every possible movement was checked") == (count <= limit)
+    expect printed.contains("Grade") == (count == 1)
+    expect printed.count("lands on") == min(count, limit)
+  }
+}
+
+test "a slide is described before a rotation, and a rotation before a flip" {
+  for places in small_shapes() {
+    shape = shape_of(places)
+    for cut in solver.solve(shape, 100).cuts {
+      first = cut.piece.squares.map(square => (square.row, square.column))
+      second = model.in_corner(places.filter(place => not first.has(place)))
+
+      // The model lists each rotation and then its mirror image, and the seventh is unturned.
+      fits = model.layouts(first).map(layout => layout == second)
+      expected = if fits[6] {
+        "Slide A"
+      } else if fits[0] or fits[2] or fits[4] {
+        "Give A"
+      } else {
+        "Flip A"
+      }
+
+      expect solution(shape, cut).contains(expected)
+    }
+  }
 }

@@ -24,6 +24,14 @@ expect_text out usage
 expect_exit 2 solve missing
 expect_text err 'no such file or folder'
 
+# Output that can't be written isn't a success.
+if [ -w /dev/full ]; then
+  code=0
+  "$PROGRAM" make > /dev/full 2> err || code=$?
+  [ "$code" = 3 ] || { echo "expected exit code 3 for a full disk, but got $code"; exit 1; }
+  expect_text err 'the output is incomplete'
+fi
+
 # A large puzzle goes through all three commands.
 expect_exit 0 make --squares 1000 --seed 1 --bare
 mv out large
