@@ -74,13 +74,12 @@ pub fn Shape.of(squares: [Square]) -> Shape? {
   left = try columns.min()
   moved = squares.map(square => Square { row: square.row - top, column: square.column - left })
   prove are_slid(squares, moved, top, left)
+  height = (try rows.max()) - top + 1
+  width = (try columns.max()) - left + 1
+  prove fits_frame(moved, height, width)
   in_order = in_reading_order(moved)
-  prove are_slid(squares, in_order.keys(), top, left)
-  Shape {
-    squares: in_order,
-    height: (try rows.max()) - top + 1,
-    width: (try columns.max()) - left + 1,
-  }
+  proof sorting_keeps_frame(squares, moved, in_order, top, left, height, width)
+  Shape { squares: in_order, height, width }
 }
 
 fn in_reading_order(squares: [Square]) -> Set<Square> {

@@ -1,5 +1,23 @@
-// Why turning a shape is a movement of it.
+// Why sorting or turning a shape's squares keeps the shape.
 part of shape
+
+proof fn sorting_keeps_frame(
+  squares: [Square],
+  moved: [Square],
+  in_order: Set<Square>,
+  up: Int,
+  left: Int,
+  height: Int,
+  width: Int,
+) {
+  require are_slid(squares, moved, up, left), fits_frame(moved, height, width)
+  require every square: Square { in_order.has(square) == moved.has(square) }
+  claim in_order.size > 0 and fits_frame(in_order.keys(), height, width)
+  claim are_slid(squares, in_order.keys(), up, left)
+
+  prove every square in moved { in_order.keys().has(square) }
+  prove every square in in_order.keys() { moved.has(square) }
+}
 
 proof fn turn_then_slide(
   shape: Shape,
