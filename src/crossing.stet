@@ -21,6 +21,7 @@ pub proof fn opposite_squares_would_cross(
   require are_apart(piece, movement), 0 <= near < piece.size, 0 <= far < piece.size
   claim not (movement.carries(piece[near], between) and movement.carries(between, piece[far]))
 
+  // Follow the walks to both squares, as they're seen from each of the two.
   if movement.carries(piece[near], between) and movement.carries(between, piece[far]) {
     turning_keeps_winding(piece, movement, far, near, near)
     turning_keeps_winding(piece, movement, far, near, far)

@@ -73,10 +73,8 @@ pub fn Shape.of(squares: [Square]) -> Shape? {
   top = try rows.min()
   left = try columns.min()
   moved = squares.map(square => Square { row: square.row - top, column: square.column - left })
-  prove are_slid(squares, moved, top, left)
   height = (try rows.max()) - top + 1
   width = (try columns.max()) - left + 1
-  prove fits_frame(moved, height, width)
   in_order = in_reading_order(moved)
   proof sorting_keeps_frame(squares, moved, in_order, top, left, height, width)
   Shape { squares: in_order, height, width }
@@ -112,11 +110,6 @@ pub fn Shape.parse(drawing: Str) -> Shape {
 
   var squares = List<Square>(), has_ended = false
   for row, line in drawing.lines() {
-    invariant every square: Square {
-      squares.has(square)
-        == (square.row < row and is_marked(drawing.lines(), square.row, square.column))
-    }
-
     if line.is_empty() and not squares.is_empty() { has_ended = true }
     for column, symbol in line.bytes {
       invariant every square: Square {
@@ -157,7 +150,6 @@ pub fn Shape.turned(self, turn: Turn) -> Shape {
 
   squares = @squares.map(square => turn.apply(square))
   turned = Shape.of(squares) else panic("turning loses no square")
-  prove Movement { turn, down: 0, right: 0 }.carries_onto(@squares.keys(), squares)
   prove every up: Int {
     every across: Int {
       if are_slid(squares, turned.squares.keys(), up, across) {
@@ -193,8 +185,9 @@ pub proof fn turn_settles_shift(
     one.down - other.down,
     one.right - other.right,
   )
-  prove one.down == other.down
-  prove one.right == other.right
+
+  // Both touch row 0 and column 0, so neither can have slid from the other.
+  prove one.down == other.down and one.right == other.right
 }
 
 // Returns a drawing that `parse` reads.

@@ -12,36 +12,19 @@ spec fn number(shape: Shape, square: Square) -> Int {
   (square.row + 1) * (shape.width + 2) + square.column + 1
 }
 
-proof fn numbers_are_in_range(shape: Shape, square: Square) {
-  require is_near(shape, square)
-  claim 0 <= number(shape, square) < (shape.height + 2) * (shape.width + 2)
-}
-
-proof fn numbers_differ(shape: Shape, one: Square, other: Square) {
-  require is_near(shape, one), is_near(shape, other), one != other
-  claim number(shape, one) != number(shape, other)
-}
-
 // A list of different squares that is as long as the frame and its margin has all of them.
 proof fn full_list_has(shape: Shape, squares: [Square], wanted: Square) {
   require squares.all_distinct(square => square), every square in squares { is_near(shape, square) }
   require squares.size == (shape.height + 2) * (shape.width + 2), is_near(shape, wanted)
   claim squares.has(wanted)
 
-  prove every square in squares { 0 <= number(shape, square) < squares.size } by {
-    numbers_are_in_range(shape, square)
-  }
-
   prove every one in squares + [wanted] {
     every other in squares {
       if one != other { number(shape, one) != number(shape, other) }
     }
-  } by {
-    numbers_differ(shape, one, other)
   }
 
   pigeonhole_in_range(squares, square => number(shape, square), 0, squares.size)
-  numbers_are_in_range(shape, wanted)
 }
 
 proof fn counting_leaves_nothing_out(shape: Shape, inside: List<Square>, outside: List<Square>) {
@@ -54,8 +37,6 @@ proof fn counting_leaves_nothing_out(shape: Shape, inside: List<Square>, outside
   }
 
   if inside.size + outside.size == (shape.height + 2) * (shape.width + 2) {
-    prove every square in shape.squares { is_near(shape, square) }
-    prove (inside + outside).all_distinct(square => square)
     prove every square: Square {
       if is_near(shape, square) { (inside + outside).has(square) }
     } by {

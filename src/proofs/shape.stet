@@ -16,7 +16,6 @@ proof fn sorting_keeps_frame(
   claim are_slid(squares, in_order.keys(), up, left)
 
   prove every square in moved { in_order.keys().has(square) }
-  prove every square in in_order.keys() { moved.has(square) }
 }
 
 proof fn turn_then_slide(
@@ -33,12 +32,6 @@ proof fn turn_then_slide(
     movement.turn == turn and movement.carries_onto(shape.squares.keys(), turned.squares.keys())
   }
 
-  prove every square in squares {
-    square.row > Int.min_value() and square.column > Int.min_value()
-  }
-
-  prove any square in squares { square.row == up }
-  prove any square in squares { square.column == left }
   prove Movement { turn, down: -up, right: -left }.carries_onto(
     shape.squares.keys(),
     turned.squares.keys(),
