@@ -17,6 +17,8 @@
    gives it too.
 5. Every puzzle that is made has exactly one solution, and its cut isn't obvious.
 6. A hint is always true of the solution.
+7. A shape's squares are in reading order, from row 0 and column 0. The hints and pictures rely on
+   it.
 
 ## Other rules
 - A shape to be solved may have holes, or be in separate parts. Only its two pieces have to be
@@ -28,8 +30,11 @@
   flip.
 - Only a shape with one solution gets a grade or hints. A grade doesn't depend on which way up the
   shape is.
+- A movement and its reverse are one false lead. A movement that is its own reverse forces no
+  squares, so its twins are the largest that it allows.
 - A shape of up to 14 squares is always easy, since it's too small to have a false lead.
 - `make` takes an even size of 8 or more. It finds only three puzzles of 8 squares, and none of 10.
+- `make` counts a gap as a hole even if it's open at a corner.
 - `make` never prints a shape twice in one run, even turned or flipped.
 - `make` gives up after 5,000 tries in a row that bring no new puzzle, and then prints no puzzles.
   Its message says how many it had found.

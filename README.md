@@ -56,7 +56,13 @@ A puzzle of ordinary size takes about a millisecond. Time grows with the square 
 half a second for 1,000 squares, and a minute for 10,000, most of which is grading.
 
 ## What's proved
-These hold for every shape, whenever the solver returns. That it does return is only tested.
+These hold for every shape and seed, whenever the code returns. That it does return is only tested.
+
+**Reading.** A drawing that's accepted gives a square for each `#`, and no others. A shape's squares
+are always in reading order, and its rows and columns count from its own top and left. Which
+drawings are refused is only tested.
+
+**Solving.**
 - Each solution's pieces are connected through edges, match exactly and use every square once.
   The last two are checked for every candidate, as the solver runs.
 - No solution is missed. If the solver says that it checked every movement, it has found every cut,
@@ -65,10 +71,33 @@ These hold for every shape, whenever the solver returns. That it does return is 
 - If it stops early, there really are more solutions than it was asked for.
 - No cut is counted twice. Piece A always holds the shape's first square, so exchanging the colors
   never makes another.
-- Every puzzle that's made has exactly one solution.
+
+The proof stops at the solver's list of cuts. The verdict, pictures and instructions that are
+printed from it are only tested.
+
+**Making.** Each grown shape is checked as `make` runs, and dropped if it fails. Those checks are
+proved to be enough:
+- Every puzzle has exactly one solution, is in one part and has no holes.
+- Its cut isn't obvious by any of the three rules above, and no other cut is refused as obvious.
+- Unless `make` gives up, it has as many puzzles as were asked for, each of the right size, and with
+  a count of guesses that has the right grade. The count itself, and where each grade begins, are
+  only tested.
+
+That `make` finds any puzzles, that none is a repeat, and when it gives up are only tested.
+
+**Hints.** They're only given for a shape's one solution, and what they say is true of it. One
+movement of the kind in hint 1 carries piece A onto piece B, and pairs off the squares in hints 2
+and 3. Hint 3's squares of A are a connected third of it, rounded up. The proof stops at those
+facts. Putting them into words, numbers and a picture is only tested.
 
 ## What's only tested
-Reading a drawing, the printed words and pictures, the hints, the grades, and that a new puzzle has
-the size and grade that you asked for, has no holes, isn't obvious and isn't a repeat. The solver is
-also compared with a brute-force one on every shape that fits in 4×4, 3×5 or 2×7, and with the
-published numbers of cuts of square boards.
+Many tests compare the program with a slow model, in src/model.tests, that shares no code with it.
+- **The solver,** on every shape that fits in 4×4, 3×5 or 2×7, and on twins of up to 24 squares. It
+  also gives the published numbers of cuts of square boards.
+- **Made puzzles:** their one solution at up to 24 squares, and holes, obvious cuts and repeats at
+  up to 100. At 12 and 16 squares, `make` keeps just the shapes that the model does, and with a
+  lower limit in place of its 5,000 misses, it gives up at exactly the same try.
+- **Guesses and grades,** on puzzles of 16 to 40 squares. The model shares the definition above, so
+  nothing checks that people find a hard puzzle hard.
+- **What's printed.** Verdicts, instructions, hints of every kind and the walls of pictures are read
+  back and checked. Options, messages and exit codes are tested by example.
