@@ -34,6 +34,7 @@ pub fn cuts_by_trading(shape: Shape, movement: Movement, limit: Int) -> CutSet {
     }
 
     known = found.cuts[done]
+    spec before = found.cuts
     for given in known.piece.squares {
       invariant every cut in found.cuts { cut.solves(shape) and cut.movement == movement }
       invariant every square in known.piece.squares {
@@ -51,6 +52,8 @@ pub fn cuts_by_trading(shape: Shape, movement: Movement, limit: Int) -> CutSet {
       proof trades_are_kept(shape, earlier, found.cuts)
     }
 
+    // Adding cuts undoes none of the earlier trades.
+    proof trades_are_kept(shape, before, found.cuts)
     done += 1
   }
 
