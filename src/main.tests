@@ -30,6 +30,13 @@ test "input that isn't a shape is refused" with scenarios {
   })
 }
 
+test "two shapes aren't solved as one, though the line between them has spaces" with scenarios {
+  with_tool(() => {
+    expect run_command(each("solve", "hint"), input: "  ###\n  .#.\n  \n  ###\n  .#.\n")
+      == refusal(2, "line 4: a second shape begins here, but give one at a time")
+  })
+}
+
 fn lines(text: Str) -> CommandResult { CommandResult { stdout: "{text}\n" } }
 
 const hook = "###\n###\n..#\n..#\n"
