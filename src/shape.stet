@@ -93,6 +93,16 @@ pub spec fn is_marked(lines: [Str], row: Int, column: Int) -> Bool {
   0 <= row < lines.size and 0 <= column < lines[row].size and lines[row][column] == '#'
 }
 
+// Whether some # is above this row of a drawing, and another is below it.
+pub spec fn is_between_marks(lines: [Str], row: Int) -> Bool {
+  (any above: Square {
+    above.row < row and is_marked(lines, above.row, above.column)
+  })
+    and (any below: Square {
+      below.row > row and is_marked(lines, below.row, below.column)
+    })
+}
+
 // Reads a drawing in which # is a square, and a period or a space is a gap. An empty line ends the
 // shape, so that a list of shapes isn't mistaken for a single one.
 pub fn Shape.parse(drawing: Str) -> Shape {
@@ -105,6 +115,15 @@ pub fn Shape.parse(drawing: Str) -> Shape {
         and any up: Int {
           any across: Int { are_slid(marks, result.squares.keys(), up, across) }
         }
+    }
+  }
+
+  // Shapes with a line between them that looks empty are never taken for one.
+  claim if succeeds {
+    every row, line in drawing.lines() {
+      if is_between_marks(drawing.lines(), row) {
+        any symbol in line.bytes { symbol != ' ' }
+      }
     }
   }
 

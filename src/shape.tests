@@ -10,6 +10,26 @@ test "margins, spaces, ragged lines and CR LF don't change a shape" {
   expect Shape.parse("\r\n...\r\n  # #..\r\n  ###\r\n  #\r\n\r\n").drawing() == "#.#\n###\n#..\n"
 }
 
+table Line | symbols: Str {
+  empty    | ""
+  gaps     | " ."
+  one      | "#"
+  two      | " #.#"
+}
+
+fn reading_of(lines: [Text], ending: Str) -> Text {
+  Shape.parse(lines.join(ending)).drawing() catch error { "{error}" }
+}
+
+test "what can't be seen doesn't change how a drawing is read" (
+  lines: List<(Line, u8)>,
+  has_cr: Bool,
+) {
+  plain = lines.map(((line, _)) => "{line.symbols}")
+  padded = lines.map(((line, spaces)) => line.symbols + " ".repeat(spaces))
+  expect reading_of(padded, if has_cr { "\r\n" } else { "\n" }) == reading_of(plain, "\n")
+}
+
 test "a drawing reads back as the same shape" (places: List<(i8, i8)>) {
   shape = Shape.of(places.map(((row, column)) => Square { row, column })) else return
   expect shape.size() == Set.of(places).size
