@@ -19,12 +19,11 @@
 6. A hint is always true of the solution.
 7. A shape's squares are in reading order, from row 0 and column 0. The hints and pictures rely on
    it.
+8. Shapes with a blank line between them are never read as one.
 
 ## Other rules
 - A shape to be solved may have holes, or be in separate parts. Only its two pieces have to be
   connected.
-- An empty line ends a drawing, and squares after it are refused. Write `.` for a row with no
-  squares.
 - Rows and columns in a hint count from the shape's own top and left, whatever margin was drawn.
 - If several movements give the same cut, the first is described: a slide, then a rotation, then a
   flip.

@@ -7,6 +7,8 @@ Build it with `stet build`, and copy `tmp/main` to a folder on your PATH as `twi
 
 ## Solving a shape
 Draw it with `#` for each square, and `.` or a space for each gap. Name a file, or pipe it in.
+A blank line ends the drawing, even if it has spaces, and squares after it are refused. So write `.`
+for a row with no squares.
 
     $ printf '###\n###\n..#\n..#\n' > hook.txt
     $ twins solve hook.txt
@@ -59,8 +61,8 @@ half a second for 1,000 squares, and a minute for 10,000, most of which is gradi
 These hold for every shape and seed, whenever the code returns. That it does return is only tested.
 
 **Reading.** A drawing that's accepted gives a square for each `#`, and no others. A shape's squares
-are always in reading order, and its rows and columns count from its own top and left. Which
-drawings are refused is only tested.
+are always in reading order, and its rows and columns count from its own top and left. Shapes with
+a blank line between them are never read as one. That a good drawing is accepted is only tested.
 
 **Solving.**
 - Each solution's pieces are connected through edges, match exactly and use every square once.

@@ -103,8 +103,8 @@ pub spec fn is_between_marks(lines: [Str], row: Int) -> Bool {
     })
 }
 
-// Reads a drawing in which # is a square, and a period or a space is a gap. An empty line ends the
-// shape, so that a list of shapes isn't mistaken for a single one.
+// Reads a drawing in which # is a square, and a period or a space is a gap. A line that looks empty
+// ends the shape, so that a list of shapes isn't mistaken for a single one.
 pub fn Shape.parse(drawing: Str) -> Shape {
   // The shape has a square for each #, and no others.
   claim if succeeds {
@@ -129,7 +129,15 @@ pub fn Shape.parse(drawing: Str) -> Shape {
 
   var squares = List<Square>(), has_ended = false
   for row, line in drawing.lines() {
-    if line.is_empty() and not squares.is_empty() { has_ended = true }
+    // A blank line is above all of the squares, unless it has ended the shape.
+    invariant every earlier in 0..row {
+      if drawing.lines()[earlier].bytes.all(symbol => symbol == ' ') {
+        (every square in squares { square.row > earlier })
+          or (has_ended and every square in squares { square.row < earlier })
+      }
+    }
+
+    if line.bytes.all(symbol => symbol == ' ') and not squares.is_empty() { has_ended = true }
     for column, symbol in line.bytes {
       invariant every square: Square {
         squares.has(square)
