@@ -53,3 +53,7 @@ expect_exit 0 solve board
 expect_text out 'More than 10 solutions'
 expect_exit 1 solve chipped
 expect_text out 'No solution'
+
+# Hundreds of large shapes are too hard before one is easy, and that mustn't take minutes.
+(ulimit -t 30; expect_exit 0 make --squares 1000 --grade easy --seed 3)
+expect_text out 'unique, easy'
