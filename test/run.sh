@@ -54,6 +54,16 @@ expect_text out 'More than 10 solutions'
 expect_exit 1 solve chipped
 expect_text out 'No solution'
 
-# Hundreds of large shapes are too hard before one is easy, and that mustn't take minutes.
-(ulimit -t 30; expect_exit 0 make --squares 1000 --grade easy --seed 3)
-expect_text out 'unique, easy'
+# Hundreds of large shapes may be turned down before one has the right grade, and that mustn't take
+# minutes. The limit is on the processor's seconds, so a busy machine doesn't count against it.
+expect_quick() {
+  (ulimit -t 60; expect_exit 0 make --grade "$1" --squares "$2" --count "$3" --seed "$4")
+  [ "$(grep -c "unique, $1" out)" = "$3" ]
+}
+
+for grade in easy medium hard; do
+  expect_quick $grade 200 4 2
+  expect_quick $grade 600 1 2
+done
+
+expect_quick easy 1000 1 3
