@@ -55,7 +55,8 @@ It exits with 1 if there's no solution, no single solution to hint at, or too fe
 found. It exits with 2 for bad input or options, and with 3 if it can't write its output.
 
 A puzzle of ordinary size takes about a millisecond. Time grows with the square of the size: about
-half a second for 1,000 squares, and a minute for 10,000, most of which is grading.
+half a second for 1,000 squares, and a minute for 10,000, most of which is grading. Few
+large shapes are easy or medium, so finding one of 1,000 squares takes about ten seconds.
 
 ## What's proved
 These hold for every shape and seed, whenever the code returns. That it does return is only tested.

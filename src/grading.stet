@@ -8,6 +8,7 @@ import ./movement { Movement, Turn }
 import ./piece { Piece }
 import ./shape { Shape }
 
+// From the easiest to the hardest.
 pub type Grade = easy | medium | hard
 
 pub table grade_for(guesses: Int) -> Grade {
@@ -18,13 +19,24 @@ pub table grade_for(guesses: Int) -> Grade {
 
 // The guesses of someone who follows every false lead, and then the right one. A movement and its
 // reverse are the same guess.
-pub fn count_guesses(shape: Shape) -> Int {
+pub fn count_guesses(shape: Shape) -> Int { count_within(shape, :hard) }
+
+// This is much quicker than counting the guesses of a large shape, which may have thousands.
+pub fn is_harder_than(shape: Shape, grade: Grade) -> Bool {
+  grade != :hard and are_too_many(count_within(shape, grade), grade)
+}
+
+fn are_too_many(guesses: Int, grade: Grade) -> Bool { Int(grade_for(guesses)) > Int(grade) }
+
+// Counts the guesses, but stops as soon as they're too many for the grade.
+fn count_within(shape: Shape, grade: Grade) -> Int {
   var leads = Set<Movement>()
   for turn in Turn.all {
     for movement, pairs in pair_counts(shape, turn) {
       if not is_convincing(shape, pairs) or leads.has(movement.reverse()) { continue }
       size = largest_piece(shape, movement)
       if is_convincing(shape, size) and 2 * size < shape.size() { leads.add(movement) }
+      if are_too_many(leads.size + 1, grade) { return leads.size + 1 }
     }
   }
 

@@ -15,16 +15,25 @@ pub type Puzzle { pub readonly shape: Shape, pub readonly cut: Cut, pub readonly
   claim solver.is_only_solution(@shape, @cut)
   claim not obvious.is_obvious(@shape, @cut)
 
-// Returns none unless the shape has exactly one cut, and that one isn't obvious. The shape is
-// solved from scratch, since it may have other cuts than the one that it was grown from.
-fn Puzzle.of(shape: Shape) -> Puzzle? {
+// Returns none unless the shape has exactly one cut, which isn't obvious, and has the grade if one
+// is given. The shape is solved from scratch, since it may have other cuts than the one that it was
+// grown from.
+fn Puzzle.of(shape: Shape, grade: Grade? = none) -> Puzzle? {
   claim if result is some(puzzle) {
-    identical(puzzle.shape, shape) and puzzle.guesses == grading.count_guesses(shape)
+    identical(puzzle.shape, shape)
+      and puzzle.guesses == grading.count_guesses(shape)
+      and (grade is none or grade == grading.grade_for(puzzle.guesses))
   }
 
   cut = try solver.solve(shape, 1).unique()
   if obvious.giveaway(shape, cut) is not none { return none }
-  Puzzle { shape, cut, guesses: grading.count_guesses(shape) }
+
+  // Most large shapes are far too hard, which shows long before the count would end.
+  if grade is some(wanted) and grading.is_harder_than(shape, wanted) { return none }
+
+  guesses = grading.count_guesses(shape)
+  if grade is some(wanted) and grading.grade_for(guesses) != wanted { return none }
+  Puzzle { shape, cut, guesses }
 }
 
 // Some requests can't be met, such as a hard puzzle of 8 squares. The search ends after this many
@@ -64,8 +73,7 @@ pub fn make(
 
     shape = grower.grow_shape(edit rng, size) else continue
     if not tried.add(standard_drawing(shape)) { continue }
-    puzzle = Puzzle.of(shape) else continue
-    if grade is some(wanted) and grading.grade_for(puzzle.guesses) != wanted { continue }
+    puzzle = Puzzle.of(shape, grade) else continue
 
     puzzles.push(puzzle)
     misses = 0

@@ -61,6 +61,14 @@ test "each grade can be asked for" {
   expect puzzles.all(puzzle => grading.grade_for(grading.count_guesses(puzzle.shape)) == grade)
 }
 
+test "asking for a grade drops the puzzles of other grades, and no others" {
+  (size, grade) = (each(24, 36), each(Grade.all))
+  expected = make(1, size, none, 100).filter(puzzle => grading.grade_for(puzzle.guesses) == grade)
+  expect not expected.is_empty()
+  expect make(1, size, grade, expected.size).map(puzzle => puzzle.shape.drawing())
+    == expected.map(puzzle => puzzle.shape.drawing())
+}
+
 test "a seed repeats its puzzles, and another seed doesn't" {
   drawings = [7, 7, 8].map(seed => make(seed, 24, none, 2).map(puzzle => puzzle.shape.drawing()))
   expect drawings[0] == drawings[1] and drawings[0] != drawings[2]
