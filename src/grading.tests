@@ -1,4 +1,5 @@
 import random
+import tasks
 import ./grower
 import ./maker
 import ./model
@@ -66,3 +67,8 @@ expect is_convincing(Shape.parse("#".repeat(16)), 7)
 
 expect is_convincing(Shape.parse("#".repeat(200)), 75)
   and not is_convincing(Shape.parse("#".repeat(200)), 74)
+
+test "a long row is graded in little memory" {
+  row = Shape.parse("#".repeat(600))
+  expect tasks.isolated(limits: tasks.Limits { memory: 2 << 20 }, () => count_guesses(row)) == 901
+}
