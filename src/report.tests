@@ -1,4 +1,5 @@
 import random
+import tasks
 import ./grid { Square }
 import ./grower
 import ./model { Place }
@@ -114,4 +115,25 @@ test "a slide is described before a rotation, and a rotation before a flip" {
       expect solution(shape, cut).contains(expected)
     }
   }
+}
+
+// Repeats some steps, each of which goes down or to the right, to make a path of 480 squares.
+fn thin_shape(steps: Str) -> Shape {
+  var places: List<Place> = [(0, 0)]
+  for at in 0..479 {
+    (row, column) = places[at]
+    places.push(if steps[at % steps.size] == 'v' { (row + 1, column) } else { (row, column + 1) })
+  }
+
+  shape_of(places)
+}
+
+test "a thin shape is solved, graded and drawn in little memory" {
+  shape =
+    thin_shape(each(">", "v", ">v", ">>>v", ">>>>>>vvvvvv", ">".repeat(240) + "v".repeat(240)))
+  printed = tasks.isolated(limits: tasks.Limits { memory: 3 << 20 }, () => {
+    of_solutions(shape, solver.solve(shape, 10))
+  })
+
+  expect printed.contains("Grade")
 }
