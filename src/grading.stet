@@ -32,8 +32,8 @@ fn are_too_many(guesses: Int, grade: Grade) -> Bool { Int(grade_for(guesses)) > 
 fn count_within(shape: Shape, grade: Grade) -> Int {
   var leads = Set<Movement>()
   for turn in Turn.all {
-    for movement, pairs in pair_counts(shape, turn) {
-      if not is_convincing(shape, pairs) or leads.has(movement.reverse()) { continue }
+    for movement in candidates(shape, turn) {
+      if leads.has(movement.reverse()) { continue }
       size = largest_piece(shape, movement)
       if is_convincing(shape, size) and 2 * size < shape.size() { leads.add(movement) }
       if are_too_many(leads.size + 1, grade) { return leads.size + 1 }
@@ -49,14 +49,31 @@ fn is_convincing(shape: Shape, piece_size: Int) -> Bool {
   piece_size >= 7 and 4 * (2 * piece_size) >= 3 * shape.size()
 }
 
-// For each movement with this turn, counts the squares that it keeps inside the shape.
-fn pair_counts(shape: Shape, turn: Turn) -> Map<Movement, Int> {
-  var counts = Map<Movement, Int>()
-  for from in shape.squares {
-    for to in shape.squares { counts.increment(Movement.between(from, to, turn)) }
+// Returns the movements with this turn that keep enough squares inside the shape to be convincing.
+// It counts for one distance down at a time, since a thin shape has too many movements to hold.
+fn candidates(shape: Shape, turn: Turn) -> List<Movement> {
+  rows = shape.squares.keys().group_by(square => square.row)
+  turned_rows = shape.squares.map(square => turn.apply(square)).group_by(square => square.row)
+  var downs = Set<Int>(), movements = List<Movement>()
+  for row, _ in rows {
+    for turned_row, _ in turned_rows { downs.add(row - turned_row) }
   }
 
-  counts
+  for down in downs {
+    var kept = Map<Int, Int>()
+    for row, sources in turned_rows {
+      targets = rows.get(row + down) else continue
+      for from in sources {
+        for to in targets { kept.increment(to.column - from.column) }
+      }
+    }
+
+    for right, count in kept {
+      if is_convincing(shape, count) { movements.push(Movement { turn, down, right }) }
+    }
+  }
+
+  movements
 }
 
 // Returns the size of the largest connected piece among the squares that a movement pairs off.
