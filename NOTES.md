@@ -7,6 +7,13 @@
 - **What is an obvious cut?** Taken to be a straight one, a short one, or any cut of a symmetric
   shape.
 - **May a piece be flipped over?** Yes, since the spec lists reflections.
+- **Should a grade allow for size?** It doesn't, so a puzzle of 1,000 squares can be "easy, 1
+  guess", and nearly all large ones are hard. The limits could grow with the size instead.
+- **Should `make` print what it found before it gave up?** It prints nothing, so that a short
+  booklet isn't taken for a whole one. `--squares 12 --count 30` finds all 28 that exist, and prints
+  none. It can also give up while a few remain: at 14 squares, one seed finds 166 and another 172.
+- **Should `--bare` name its seed?** It prints only shapes, so a run without `--seed` can't be made
+  again to get its booklet. The seed could go to standard error.
 
 ## Rules that must always hold
 1. Each piece of a solution is connected through edges.

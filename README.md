@@ -60,6 +60,8 @@ large shapes are easy or medium, so finding one of 1,000 squares takes about ten
 
 ## What's proved
 These hold for every shape and seed, whenever the code returns. That it does return is only tested.
+So are reading the options and everything that's printed: the proofs stop at the cuts, puzzles and
+hints, before they're put into words, numbers and pictures.
 
 **Reading.** A drawing that's accepted gives a square for each `#`, and no others. A shape's squares
 are always in reading order, and its rows and columns count from its own top and left. Shapes with
@@ -75,9 +77,6 @@ a blank line between them are never read as one. That a good drawing is accepted
 - No cut is counted twice. Piece A always holds the shape's first square, so exchanging the colors
   never makes another.
 
-The proof stops at the solver's list of cuts. The verdict, pictures and instructions that are
-printed from it are only tested.
-
 **Making.** Each grown shape is checked as `make` runs, and dropped if it fails. Those checks are
 proved to be enough:
 - Every puzzle has exactly one solution, is in one part and has no holes.
@@ -86,12 +85,12 @@ proved to be enough:
   a count of guesses that has the right grade. The count itself, and where each grade begins, are
   only tested.
 
-That `make` finds any puzzles, that none is a repeat, and when it gives up are only tested.
+That `make` finds any puzzles, that it drops no good one, that none is a repeat, and when it gives
+up are only tested.
 
 **Hints.** They're only given for a shape's one solution, and what they say is true of it. One
 movement of the kind in hint 1 carries piece A onto piece B, and pairs off the squares in hints 2
-and 3. Hint 3's squares of A are a connected third of it, rounded up. The proof stops at those
-facts. Putting them into words, numbers and a picture is only tested.
+and 3. Hint 3's squares of A are a connected third of it, rounded up.
 
 ## What's only tested
 Many tests compare the program with a slow model, in src/model.tests, that shares no code with it.
@@ -104,3 +103,5 @@ Many tests compare the program with a slow model, in src/model.tests, that share
   nothing checks that people find a hard puzzle hard.
 - **What's printed.** Verdicts, instructions, hints of every kind and the walls of pictures are read
   back and checked. Options, messages and exit codes are tested by example.
+- **Time and memory.** The time to make a large puzzle of each grade, and the memory to solve a
+  long, thin shape, have to stay under a limit.
