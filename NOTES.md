@@ -1,17 +1,8 @@
 # Notes
 
 ## Open questions about the spec
-- **What is a guess?** Once a movement is chosen, the squares are nearly always forced, so the
-  guessing is in choosing the movement. The grade counts the wrong movements that look right for
-  a long time. Nobody has timed people against these grades.
 - **What is an obvious cut?** Taken to be a straight one, a short one, or any cut of a symmetric
   shape.
-- **May a piece be flipped over?** Yes, since the spec lists reflections.
-- **Should a grade allow for size?** It doesn't, so a puzzle of 1,000 squares can be "easy, 1
-  guess", and nearly all large ones are hard. The limits could grow with the size instead.
-- **Should `make` print what it found before it gave up?** It prints nothing, so that a short
-  booklet isn't taken for a whole one. `--squares 12 --count 30` finds all 28 that exist, and prints
-  none. It can also give up while a few remain: at 14 squares, one seed finds 166 and another 172.
 - **Should `--bare` name its seed?** It prints only shapes, so a run without `--seed` can't be made
   again to get its booklet. The seed could go to standard error.
 
@@ -29,6 +20,8 @@
 8. Shapes with a blank line between them are never read as one.
 
 ## Other rules
+- A guess is what README.md says it is, under Grades, and a piece may be flipped over.
+- A grade doesn't allow for size. It counts guesses, and the studio chooses the size separately.
 - A shape to be solved may have holes, or be in separate parts. Only its two pieces have to be
   connected.
 - Rows and columns in a hint count from the shape's own top and left, whatever margin was drawn.
@@ -42,5 +35,5 @@
 - `make` takes an even size of 8 or more. It finds only three puzzles of 8 squares, and none of 10.
 - `make` counts a gap as a hole even if it's open at a corner.
 - `make` never prints a shape twice in one run, even turned or flipped.
-- `make` gives up after 5,000 tries in a row that bring no new puzzle, and then prints no puzzles.
-  Its message says how many it had found.
+- `make` gives up after 5,000 tries in a row that bring no new puzzle, even if a few remain. It
+  never prints a short booklet, so it then prints no puzzles. Its message says how many it had found.
