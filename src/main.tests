@@ -175,6 +175,80 @@ test "with no options, make gives one puzzle of 24 squares" with scenarios {
   })
 }
 
+// What `make --bare` prints for these shapes, which are written with a space between their rows.
+fn bare(shapes: [Str]) -> CommandResult {
+  lines(shapes.map(rows => rows.replace(" ", "\n")).join("\n\n"))
+}
+
+// These seeds first grow a cut that halves 6 of 6 rows, 7 of 7 columns, 6 of 6 rows (some with
+// gaps), and 5 of 7 rows.
+test "make passes over a shape whose cut halves its rows or its columns" with scenarios {
+  (options, next) = each(
+    ("--squares 24 --grade hard --seed 37", "....#. .####. .##### .####. .####. #####. ..#..."),
+    ("--squares 24 --seed 175", ".###.... ####.... .###.... ####.... .####### .#.#.#.."),
+    ("--squares 30 --seed 63", "...#. .###. .###. .#### .#### ##### ##### ..#.. .##.. .##.."),
+    ("--squares 24 --seed 646", "....#. ...### ..#### .####. .###.. ###... ###... ##.... .#...."),
+  )
+
+  with_tool(() => { expect run_command("make {options} --bare") == bare([next]) })
+}
+
+test "make keeps a shape whose cut halves 4 of its 6 columns" with scenarios {
+  with_tool(() => {
+    expect run_command("make --squares 24 --seed 277 --bare")
+      == bare(["....## .#.##. ####.. ####.. .####. ..#### ..##.. ..#..."])
+  })
+}
+
+test "the README's booklet has no cut that halves the rows, and is still full" with scenarios {
+  expected = bare([
+    "..##### ..####. ..####. ..####. .####.. .####.. #####..",
+    "..#..... .####... #####... #######. ..###### ..#####. ....##..",
+    "...#.. #####. #####. ###### #####. .####. .####.",
+    "....##.. ....#### ...##### .####### #######. .####... ...#....",
+    "..##. ##### ####. .#### ##### .#### .#### .##..",
+    "....###. #######. ######## .####### ####...#",
+    "...##... ######## #######. .######. .######. .#......",
+    ".##... .####. .####. .####. #####. .##### .##### .#....",
+    "##### ##### ##### ####. ####. ####. ###..",
+    "######. ####### ####### ####### .###...",
+    "....### ####### ####### ####### #####.. ..#....",
+    ".......# ....#### ######## #######. #######. .###....",
+  ])
+
+  with_tool(() => {
+    expect run_command("make --count 12 --squares 30 --grade hard --seed 7 --bare") == expected
+  })
+}
+
+test "a shape whose cut halves its rows is still solved, graded and hinted at" with scenarios {
+  input = ".####.\n..####\n.####.\n.####.\n####..\n####..\n"
+  expected = """
+    Unique solution. Every possible movement was checked.
+    Grade: hard, 33 guesses.
+
+        ┌───────┬───────┐
+        │ A*  A │ B*  B │
+        └───┐   └───┐   └───┐
+            │ A   A │ B   B │
+        ┌───┘   ┌───┘   ┌───┘
+        │ A   A │ B   B │
+        │       │       │
+        │ A   A │ B   B │
+    ┌───┘   ┌───┘   ┌───┘
+    │ A   A │ B   B │
+    │       │       │
+    │ A   A │ B   B │
+    └───────┴───────┘
+    Slide A so that A* lands on B*.
+    """
+  with_tool(() => {
+    expect run_command("solve", input) == lines(expected)
+    expect run_command("hint", input)
+      == lines("Hint 1: One piece slides onto the other, without turning.")
+  })
+}
+
 test "make prints no puzzles if it finds too few" with scenarios {
   with_tool(() => {
     expect run_command("make --squares 8 --count 4 --seed 1") == refusal(
