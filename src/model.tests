@@ -159,11 +159,33 @@ pub fn most_in_line(edges: [Place]) -> Int {
     else 0
 }
 
+// Returns how many of a shape's rows read like AABB or BBAA, and how many rows it has.
+pub fn halved_rows(places: [Place], first: [Place]) -> (Int, Int) {
+  var rows = Map<Int, Text>()
+  for place in places.sorted() {
+    rows.get_or_insert(place.0, "").push(if first.has(place) { 'A' } else { 'B' })
+  }
+
+  halved = rows.count((_, letters) => {
+    (a, b) = ("A".repeat(letters.size / 2), "B".repeat(letters.size / 2))
+    letters == a + b or letters == b + a
+  })
+
+  (halved, rows.size)
+}
+
+pub fn halved_columns(places: [Place], first: [Place]) -> (Int, Int) {
+  halved_rows(places.map(((y, x)) => (x, y)), first.map(((y, x)) => (x, y)))
+}
+
 pub fn is_obvious(places: [Place], first: [Place]) -> Bool {
   edges = seam(places, first)
   is_symmetric(places)
     or F64(most_in_line(edges)) > F64(2 * edges.size) / 3.0
     or F64(edges.size) < F64(places.size).sqrt()
+    or [halved_rows(places, first), halved_columns(places, first)].any(
+      ((halved, all)) => F64(halved) > F64(2 * all) / 3.0
+    )
 }
 
 // Returns each of the eight ways to turn a place, always in the same order.

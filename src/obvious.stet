@@ -43,7 +43,28 @@ pub spec fn cut_length(shape: Shape, cut: Cut) -> Int {
     + shape.squares.keys().count(square => is_parted(shape, cut, square, 0, -1))
 }
 
-// The README's three rules.
+// Whether the first half of a row or a column is all in one piece, and the rest is in the other.
+pub spec fn is_halved(line: [Square], cut: Cut) -> Bool {
+  line.size > 0 and line.size % 2 == 0 and every i in 0..line.size / 2 {
+    every j in line.size / 2..line.size {
+      cut.piece.squares.has(line[i]) != cut.piece.squares.has(line[j])
+    }
+  }
+}
+
+// A shape's squares are in reading order, so a row's are listed from the left, and a column's from
+// the top.
+pub spec fn halved_rows(shape: Shape, cut: Cut) -> Int {
+  range_list(0, shape.height)
+    .count(row => is_halved(shape.squares.keys().filter(square => square.row == row), cut))
+}
+
+pub spec fn halved_columns(shape: Shape, cut: Cut) -> Int {
+  range_list(0, shape.width)
+    .count(column => is_halved(shape.squares.keys().filter(square => square.column == column), cut))
+}
+
+// The README's four rules.
 pub spec fn is_obvious(shape: Shape, cut: Cut) -> Bool {
   opaque
   length = cut_length(shape, cut)
@@ -51,6 +72,8 @@ pub spec fn is_obvious(shape: Shape, cut: Cut) -> Bool {
     or (any row: Int { 3 * length_above(shape, cut, row) > 2 * length })
     or (any column: Int { 3 * length_beside(shape, cut, column) > 2 * length })
     or length * length < shape.squares.size
+    or 3 * halved_rows(shape, cut) > 2 * shape.height
+    or 3 * halved_columns(shape, cut) > 2 * shape.width
 }
 
 pub fn giveaway(shape: Shape, cut: Cut) -> Giveaway? {

@@ -1,6 +1,7 @@
 import random
 import ./grower
 import ./model
+import ./piece { Piece }
 import ./solver
 
 // Judges the only cut of a shape, which has to be the same however the shape is turned.
@@ -62,4 +63,37 @@ test "the model finds the same cuts obvious, at ordinary sizes" {
 
   // Cuts were tried on both sides of the neck's limit.
   expect necks > 0 and narrowly_kept > 0
+}
+
+test "a cut is judged as the model judges it, any way up, and whichever piece is A" {
+  size = each(14, 24, 30)
+  var rng = random.new(2), just_over = 0, at_limit = 0
+  for _ in 0..500 {
+    grown = grower.grow_shape(edit rng, size) else continue
+    cut = solver.solve(grown, 1).unique() else continue
+    places = model.places_in(grown.drawing())
+    first = cut.piece.squares.map(square => (square.row, square.column))
+    expected = model.is_obvious(places, first)
+    for turn in Turn.all {
+      shape = grown.turned(turn)
+      turned = solver.solve(shape, 1).unique() else panic("turning keeps the one solution")
+      expect (giveaway(shape, turned) is not none) == expected
+      expect (giveaway(shape, exchanged(shape, turned)) is not none) == expected
+    }
+
+    for (halved, all) in [model.halved_rows(places, first), model.halved_columns(places, first)] {
+      if 3 * (halved - 1) <= 2 * all < 3 * halved { just_over += 1 }
+      if 3 * halved == 2 * all and not expected { at_limit += 1 }
+    }
+  }
+
+  // Cuts were tried on both sides of the limit for halved rows and columns.
+  expect just_over > 0 and at_limit > 0
+}
+
+// Returns the same cut, with piece B as piece A.
+fn exchanged(shape: Shape, cut: Cut) -> Cut {
+  var twin = Piece(cut.movement.apply(shape.anchor()))
+  for square in cut.piece.squares { _ = twin.attach(cut.movement.apply(square)) }
+  Cut.of(shape, twin, cut.movement.reverse()) else panic("the twin divides the shape too")
 }
