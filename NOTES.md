@@ -1,8 +1,9 @@
 # Notes
 
 ## Open questions about the spec
-- **What is an obvious cut?** Taken to be a straight one, a short one, or any cut of a symmetric
-  shape.
+- **Should a shape that only the fourth rule refuses count toward giving up?** It does, like any try
+  that brings no new puzzle. So near the end of a size's puzzles, `make` can give up before some
+  that the seed gave under three rules: `--squares 18 --grade medium --seed 5` reaches 234 of 239.
 - **Should `--bare` name its seed?** It prints only shapes, so a run without `--seed` can't be made
   again to get its booklet. The seed could go to standard error.
 
@@ -13,11 +14,14 @@
    other solution exists.
 4. The same cut is never counted twice, whether its colors are exchanged or another movement
    gives it too.
-5. Every puzzle that is made has exactly one solution, and its cut isn't obvious.
+5. Every puzzle that is made has exactly one solution, and its cut isn't obvious by any of
+   README.md's four rules. No other cut is refused as obvious.
 6. A hint is always true of the solution.
 7. A shape's squares are in reading order, from row 0 and column 0. The hints and pictures rely on
    it.
 8. Shapes with a blank line between them are never read as one.
+9. Whether a cut is obvious doesn't depend on which way up the shape is, or on which piece is
+   called A.
 
 ## Other rules
 - A guess is what README.md says it is, under Grades, and a piece may be flipped over.
@@ -32,6 +36,7 @@
 - A movement and its reverse are one false lead. A movement that is its own reverse forces no
   squares, so its twins are the largest that it allows.
 - A shape of up to 14 squares is always easy, since it's too small to have a false lead.
+- Only `make` refuses an obvious cut. `solve` and `hint` treat such a shape like any other.
 - `make` takes an even size of 8 or more. It finds only three puzzles of 8 squares, and none of 10.
 - `make` counts a gap as a hole even if it's open at a corner.
 - `make` never prints a shape twice in one run, even turned or flipped.

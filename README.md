@@ -40,9 +40,15 @@ draws a third of each piece.
 A booklet has the puzzles, then their hints, then their solutions, and names the seed that makes it
 again. `--bare` prints only the shapes. The default is one puzzle of 24 squares, of any grade.
 
-Each puzzle has one solution, no holes and no obvious cut. A cut is obvious if the shape is
-symmetric, if over two thirds of the cut lies on one line, or if the cut is a neck that's shorter
-than the square root of the shape's area.
+Each puzzle has one solution, no holes and no obvious cut. A cut is obvious if:
+- the shape is symmetric,
+- over two thirds of the cut lies on one line,
+- the cut is a neck that's shorter than the square root of the shape's area, or
+- it halves over two thirds of the shape's rows, or over two thirds of its columns.
+
+A row is halved if the left half of its squares is all in one piece, and the right half is all in
+the other. Gaps don't count, so `A.AB..B` is halved, but `AAB`, `AAAB`, `ABBA` and `AA` aren't. A
+column is the same, with top and bottom.
 
 ## Grades
 Once you know the movement that carries one piece onto the other, the squares follow, so the
@@ -80,7 +86,7 @@ a blank line between them are never read as one. That a good drawing is accepted
 **Making.** Each grown shape is checked as `make` runs, and dropped if it fails. Those checks are
 proved to be enough:
 - Every puzzle has exactly one solution, is in one part and has no holes.
-- Its cut isn't obvious by any of the three rules above, and no other cut is refused as obvious.
+- Its cut isn't obvious by any of the four rules above, and no other cut is refused as obvious.
 - Unless `make` gives up, it has as many puzzles as were asked for, each of the right size, and with
   a count of guesses that has the right grade. The count itself, and where each grade begins, are
   only tested.
@@ -99,6 +105,8 @@ Many tests compare the program with a slow model, in src/model.tests, that share
 - **Made puzzles:** their one solution at up to 24 squares, and holes, obvious cuts and repeats at
   up to 100. At 12 and 16 squares, `make` keeps just the shapes that the model does, and with a
   lower limit in place of its 5,000 misses, it gives up at exactly the same try.
+- **Obvious cuts.** Grown shapes of 14 to 30 squares get the same verdict all eight ways up, and
+  whichever piece is called A.
 - **Guesses and grades,** on puzzles of 16 to 40 squares. The model shares the definition above, so
   nothing checks that people find a hard puzzle hard.
 - **What's printed.** Verdicts, instructions, hints of every kind and the walls of pictures are read

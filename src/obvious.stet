@@ -7,7 +7,7 @@ import ./shape { Shape, turn_settles_shift }
 
 part proofs/obvious
 
-pub type Giveaway = symmetric_shape | straight_cut | short_cut
+pub type Giveaway = symmetric_shape | straight_cut | short_cut | halving_cut
 
 type GridLine = above_row(Int) | left_of_column(Int)
 
@@ -86,6 +86,8 @@ pub fn giveaway(shape: Shape, cut: Cut) -> Giveaway? {
     :straight_cut
   } else if is_short(edges, shape) {
     :short_cut
+  } else if is_halving(shape, cut) {
+    :halving_cut
   } else {
     none
   }
@@ -133,6 +135,36 @@ fn is_straight(edges: [GridLine]) -> Bool {
 
 // A cut is a narrow neck if it's shorter than the side of a square that has the shape's area.
 fn is_short(edges: [GridLine], shape: Shape) -> Bool { edges.size * edges.size < shape.size() }
+
+// Cutting each row, or each column, in the middle is the first thing that a reader tries.
+fn is_halving(shape: Shape, cut: Cut) -> Bool {
+  claim result
+    == (3 * halved_rows(shape, cut) > 2 * shape.height
+      or 3 * halved_columns(shape, cut) > 2 * shape.width)
+
+  squares = shape.squares.keys()
+  var rows = 0, columns = 0
+  for row in 0..shape.height {
+    if halves(cut, squares.filter(square => square.row == row)) { rows += 1 }
+  }
+
+  for column in 0..shape.width {
+    if halves(cut, squares.filter(square => square.column == column)) { columns += 1 }
+  }
+
+  3 * rows > 2 * shape.height or 3 * columns > 2 * shape.width
+}
+
+// Whether just the first half of a row or a column is in the same piece as its first square.
+fn halves(cut: Cut, line: [Square]) -> Bool {
+  claim result == is_halved(line, cut)
+
+  if line.is_empty() or line.size % 2 != 0 { return false }
+  starts_in_a = cut.piece.has(line[0])
+  half = line.size / 2
+  line[..half].all(square => cut.piece.has(square) == starts_in_a)
+    and line[half..].all(square => cut.piece.has(square) != starts_in_a)
+}
 
 // Returns the line that each edge of the cut lies on.
 fn edges_of(shape: Shape, cut: Cut) -> List<GridLine> {

@@ -45,6 +45,27 @@ test "5 edges of 7 on one line are straight, but exactly two thirds aren't" {
   expect judge("##\n########\n########\n##....##\n......##") is none
 }
 
+test "halving every row gives the cut away, even across gaps" {
+  expect judge(".####\n..####\n.####\n.####\n####\n####") == :halving_cut
+  expect judge("..#..#\n.######\n.######\n######\n######\n#.##.#") == :halving_cut
+}
+
+test "halving 5 rows of 7 is obvious, but 4 columns of 6 aren't" {
+  expect judge(".##\n.####\n.####\n####\n.####\n.####\n...##") == :halving_cut
+  expect judge("....##\n.#.##\n####\n####\n.####\n..####\n..##\n..#") is none
+}
+
+test "a row is halved if it reads like AABB or BBAA" {
+  domino = Shape.parse("##")
+  cut = solver.solve(domino, 1).unique() else panic("a domino has one solution")
+  rows = ["AB", "BA", "AABB", "BBBAAA", "", "A", "AA", "AAB", "ABB", "AAAB", "ABBA", "ABAB"]
+  halved = rows.filter(row => {
+    halves(cut, row.bytes.map(letter => Square { row: 0, column: Int(letter == 'B') }))
+  })
+
+  expect halved == ["AB", "BA", "AABB", "BBBAAA"]
+}
+
 test "the model finds the same cuts obvious, at ordinary sizes" {
   size = each(16, 24, 36, 50)
   var rng = random.new(1), necks = 0, narrowly_kept = 0
@@ -66,9 +87,8 @@ test "the model finds the same cuts obvious, at ordinary sizes" {
 }
 
 test "a cut is judged as the model judges it, any way up, and whichever piece is A" {
-  size = each(14, 24, 30)
   var rng = random.new(2), just_over = 0, at_limit = 0
-  for _ in 0..500 {
+  for size in [14, 24, 30].flat_map(size => List.filled(500, size)) {
     grown = grower.grow_shape(edit rng, size) else continue
     cut = solver.solve(grown, 1).unique() else continue
     places = model.places_in(grown.drawing())
