@@ -168,6 +168,24 @@ test "a booklet names the seed that makes it again" with scenarios {
   })
 }
 
+test "a bare run names the seed that it chose, which makes its shapes again" with scenarios {
+  with_tool(() => {
+    first = run_command("make --bare")
+    seed = first.stderr.trim_prefix("twins: seed ").trim_suffix("\n")
+    expect first.exit_code == 0 and first.stderr == "twins: seed {seed}\n"
+    expect run_command("make --bare --seed {seed}") == CommandResult { stdout: first.stdout }
+  })
+}
+
+test "a run that gives up names its seed" with scenarios {
+  with_tool(() => {
+    expect run_command("make --squares 12 --count 30 --seed 4") == refusal(
+      1,
+      "found 28 of 30 puzzles with seed 4, then none in 5000 tries: try another size, grade or count",
+    )
+  })
+}
+
 test "with no options, make gives one puzzle of 24 squares" with scenarios {
   with_tool(() => {
     drawing = run_command("make --bare").stdout
