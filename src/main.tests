@@ -186,6 +186,47 @@ test "a run that gives up names its seed" with scenarios {
   })
 }
 
+// Returns the number that comes right after some words.
+fn number_after(words: Str, text: Str) -> Int {
+  (_, some(rest)) = text.cut_text(words) else panic("the words weren't printed")
+  rest[..rest.skip(0, ascii_set("-0123456789"))].to_int() else panic("expected a number")
+}
+
+test "any run of make can be made again from its options and what it printed" with scenarios {
+  // The last two give up, one with some puzzles found and one with none.
+  (kind, count, exit_code) = each(
+    ("", 1, 0),
+    ("--squares 30 --grade hard", 3, 0),
+    ("--squares 8", 4, 1),
+    ("--squares 10", 1, 1),
+  )
+
+  is_bare = each(false, true)
+  given: Int? = each(none, -5, 1234567)
+  options = "make {kind} {if is_bare { "--bare" } else { "" }}"
+  with_tool(() => {
+    first = run_command("{options} --count {count} {given.map(seed => "--seed {seed}") else ""}")
+    seed = given else number_after("seed ", first.stdout + first.stderr)
+    again = run_command("{options} --count {count} --seed {seed}")
+    expect first.exit_code == exit_code
+    if exit_code == 0 {
+      expect again == CommandResult { stdout: first.stdout }
+      expect first.stderr == if is_bare and given is none { "twins: seed {seed}\n" } else { "" }
+    } else {
+      expect again == first and first.stdout.is_empty() and first.stderr.count("\n") == 1
+      expect number_after("with seed ", first.stderr) == seed
+
+      found = number_after("found ", first.stderr)
+      if found > 0 {
+        fewer = run_command("{options} --count {found} --seed {seed}")
+        expect fewer.exit_code == 0 and fewer.stderr.is_empty()
+        expect fewer.stdout.count(if is_bare { "#" } else { "lands on" })
+          == found * if is_bare { 8 } else { 1 }
+      }
+    }
+  })
+}
+
 test "with no options, make gives one puzzle of 24 squares" with scenarios {
   with_tool(() => {
     drawing = run_command("make --bare").stdout

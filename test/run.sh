@@ -30,7 +30,19 @@ if [ -w /dev/full ]; then
   "$PROGRAM" make > /dev/full 2> err || code=$?
   [ "$code" = 3 ] || { echo "expected exit code 3 for a full disk, but got $code"; exit 1; }
   expect_text err 'the output is incomplete'
+
+  # Nor are shapes printed whose seed couldn't be named.
+  code=0
+  "$PROGRAM" make --bare > out 2> /dev/full || code=$?
+  [ "$code" = 3 ] || { echo "expected exit code 3 for a lost seed, but got $code"; exit 1; }
+  [ ! -s out ] || { echo "shapes were printed without their seed"; exit 1; }
 fi
+
+# A run can be made again even if its reader stops early. This one prints more than a pipe holds.
+"$PROGRAM" make --bare --count 2000 2> err | head -n 20 > first
+expect_text err 'twins: seed '
+expect_exit 0 make --bare --count 20 --seed "$(sed -n 's/^twins: seed //p' err)"
+head -n 20 out | cmp - first
 
 # A large puzzle goes through all three commands.
 expect_exit 0 make --squares 1000 --seed 1 --bare
