@@ -4,8 +4,6 @@
 - **Should a shape that only the fourth rule refuses count toward giving up?** It does, like any try
   that brings no new puzzle. So near the end of a size's puzzles, `make` can give up before some
   that the seed gave under three rules: `--squares 18 --grade medium --seed 5` reaches 234 of 239.
-- **Should `--bare` name its seed?** It prints only shapes, so a run without `--seed` can't be made
-  again to get its booklet. The seed could go to standard error.
 
 ## Rules that must always hold
 1. Each piece of a solution is connected through edges.
@@ -22,6 +20,8 @@
 8. Shapes with a blank line between them are never read as one.
 9. Whether a cut is obvious doesn't depend on which way up the shape is, or on which piece is
    called A.
+10. Every run of `make` that prints puzzles or gives up can be made again from its options and what
+    it printed.
 
 ## Other rules
 - A guess is what README.md says it is, under Grades, and a piece may be flipped over.
@@ -41,4 +41,6 @@
 - `make` counts a gap as a hole even if it's open at a corner.
 - `make` never prints a shape twice in one run, even turned or flipped.
 - `make` gives up after 5,000 tries in a row that bring no new puzzle, even if a few remain. It
-  never prints a short booklet, so it then prints no puzzles. Its message says how many it had found.
+  never prints a short booklet.
+- `make --bare` names a seed that it chose before it prints any shapes. If it can't write the seed,
+  it prints none, and exits with 3. No other `make` that succeeds writes to standard error.

@@ -38,7 +38,11 @@ draws a third of each piece.
     $ twins make --bare | twins solve
 
 A booklet has the puzzles, then their hints, then their solutions, and names the seed that makes it
-again. `--bare` prints only the shapes. The default is one puzzle of 24 squares, of any grade.
+again. `--bare` prints only the shapes, and if it chose the seed, it writes `twins: seed N` to
+standard error. The default is one puzzle of 24 squares, of any grade.
+
+If `make` can't find enough puzzles, it prints none. It says how many it found, and with which seed,
+so the same options with that `--seed` and that `--count` print them.
 
 Each puzzle has one solution, no holes and no obvious cut. A cut is obvious if:
 - the shape is symmetric,
@@ -111,5 +115,6 @@ Many tests compare the program with a slow model, in src/model.tests, that share
   nothing checks that people find a hard puzzle hard.
 - **What's printed.** Verdicts, instructions, hints of every kind and the walls of pictures are read
   back and checked. Options, messages and exit codes are tested by example.
+- **Seeds.** Each kind of `make` run is made again from its options and what it printed.
 - **Time and memory.** The time to make a large puzzle of each grade, and the memory to solve a
   long, thin shape, have to stay under a limit.

@@ -50,6 +50,10 @@ fn no_answer(message: Str) -> Failure { Failure { exit_code: 1, message } }
 
 fn bad_input(message: Str) -> Failure { Failure { exit_code: 2, message } }
 
+fn lost_output(reason: Str) -> Failure {
+  Failure { exit_code: 3, message: "the output is incomplete: {reason}" }
+}
+
 fn read_shape(file: cli.FileOrDash?) -> Shape {
   drawing = io.reader_or_stdin(file?.path()).read_all() catch error { fail bad_input("{error}") }
   Shape.parse(drawing.utf8_lossy()) catch error {
@@ -63,20 +67,27 @@ fn read_shape(file: cli.FileOrDash?) -> Shape {
 }
 
 fn print(text: Str) {
-  io.with_stdout(add => add(text)) catch error {
-    fail Failure { exit_code: 3, message: "the output is incomplete: {error}" }
+  io.with_stdout(add => add(text)) catch error { fail lost_output("{error}") }
+}
+
+fn name_seed(seed: Int) {
+  if Stderr.write("twins: seed {seed}\n") is :failed(_) {
+    fail lost_output("seed {seed} couldn't be written")
   }
 }
 
 fn make(options: MakeOptions) -> u8 {
   seed = options.seed else Random.below(1_000_000_000)
   puzzles = maker.make(seed, options.squares, options.grade, options.count) catch gave_up {
-    progress = "found {gave_up.made} of {options.count.with_noun("puzzle", "puzzles")}"
+    progress =
+      "found {gave_up.made} of {options.count.with_noun("puzzle", "puzzles")} with seed {seed}"
     fail no_answer(
       "{progress}, then none in {maker.patience} tries: try another size, grade or count"
     )
   }
 
+  // The seed goes first, so that shapes are never out without it, even if printing is cut short.
+  if options.bare and options.seed is none { name_seed(seed) }
   print(if options.bare { report.drawings(puzzles) } else { report.booklet(seed, puzzles) })
   0
 }

@@ -312,7 +312,7 @@ test "make prints no puzzles if it finds too few" with scenarios {
   with_tool(() => {
     expect run_command("make --squares 8 --count 4 --seed 1") == refusal(
       1,
-      "found 3 of 4 puzzles, then none in 5000 tries: try another size, grade or count",
+      "found 3 of 4 puzzles with seed 1, then none in 5000 tries: try another size, grade or count",
     )
   })
 }
@@ -322,9 +322,9 @@ test "make refuses what it can't do" with scenarios {
     expect run_command("make --squares {each(6, 25, -8)}")
       == refusal(2, "--squares: must be an even number, at least 8 (see --help)")
     expect run_command("make --count 0") == refusal(2, "--count must be at least 1 (see --help)")
-    expect run_command("make --squares 8 --grade hard") == refusal(
+    expect run_command("make --squares 8 --grade hard --seed 2") == refusal(
       1,
-      "found 0 of 1 puzzle, then none in 5000 tries: try another size, grade or count",
+      "found 0 of 1 puzzle with seed 2, then none in 5000 tries: try another size, grade or count",
     )
   })
 }
