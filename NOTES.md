@@ -1,9 +1,7 @@
 # Notes
 
 ## Open questions about the spec
-- **Should a shape that only the fourth rule refuses count toward giving up?** It does, like any try
-  that brings no new puzzle. So near the end of a size's puzzles, `make` can give up before some
-  that the seed gave under three rules: `--squares 18 --grade medium --seed 5` reaches 234 of 239.
+None.
 
 ## Rules that must always hold
 1. Each piece of a solution is connected through edges.
@@ -12,16 +10,20 @@
    other solution exists.
 4. The same cut is never counted twice, whether its colors are exchanged or another movement
    gives it too.
-5. Every puzzle that is made has exactly one solution, and its cut isn't obvious by any of
-   README.md's four rules. No other cut is refused as obvious.
+5. Every puzzle that `make` or `book` prints has exactly one solution, and its cut isn't obvious by
+   any of README.md's four rules. No other cut is refused as obvious.
 6. A hint is always true of the solution.
 7. A shape's squares are in reading order, from row 0 and column 0. The hints and pictures rely on
    it.
 8. Shapes with a blank line between them are never read as one.
 9. Whether a cut is obvious doesn't depend on which way up the shape is, or on which piece is
    called A.
-10. Every run of `make` that prints puzzles or gives up can be made again from its options and what
-    it printed.
+10. Every run of `make` that prints puzzles or gives up can be made again from its options, the
+    same lists and what it printed.
+11. Neither `make` nor `book` ever prints a shape that's in an avoided list, or the same shape
+    twice, however it's slid, turned or flipped.
+12. A `book` that succeeds has every shape that it was given, and no other.
+13. A list that can't be read is never taken for empty, and no list is ever written to.
 
 ## Other rules
 - A guess is what README.md says it is, under Grades, and a piece may be flipped over.
@@ -36,11 +38,22 @@
 - A movement and its reverse are one false lead. A movement that is its own reverse forces no
   squares, so its twins are the largest that it allows.
 - A shape of up to 14 squares is always easy, since it's too small to have a false lead.
-- Only `make` refuses an obvious cut. `solve` and `hint` treat such a shape like any other.
+- Only `make` and `book` refuse an obvious cut. `solve` and `hint` treat such a shape like any other.
+- Pieces that don't touch have a neck, and no straight cut.
 - `make` takes an even size of 8 or more. It finds only three puzzles of 8 squares, and none of 10.
 - `make` counts a gap as a hole even if it's open at a corner.
-- `make` never prints a shape twice in one run, even turned or flipped.
 - `make` gives up after 5,000 tries in a row that bring no new puzzle, even if a few remain. It
   never prints a short booklet.
+- A shape that's refused as obvious counts toward giving up, whichever of the four rules refuses it.
+- Toward giving up, a puzzle that's left out only for being listed counts as found, the first time
+  that it comes up. A listed shape that isn't a puzzle, or has the wrong grade, is a miss.
+- With `--avoid`, a seed gives the same puzzles in the same order, less the listed ones.
 - `make --bare` names a seed that it chose before it prints any shapes. If it can't write the seed,
   it prints none, and exits with 3. No other `make` that succeeds writes to standard error.
+- `--bare` prints a blank line after every shape, even the last.
+- `book` names every unfit shape, in the order read, with the first reason that applies: no solution,
+  several solutions, an obvious cut, published, repeated.
+- All lists are read before any shape is judged: the avoided ones first, and then the book's. Only
+  the first bad input is reported.
+- `--avoid` takes a file, and not `-`. A second `-` for `book` reads what's left of standard input,
+  which is nothing.
