@@ -38,8 +38,8 @@ draws a third of each piece.
     $ twins make --bare | twins solve
 
 A booklet has the puzzles, then their hints, then their solutions, and names the seed that makes it
-again. `--bare` prints only the shapes, and if it chose the seed, it writes `twins: seed N` to
-standard error. The default is one puzzle of 24 squares, of any grade.
+again. `--bare` prints only the shapes, with a blank line after each, and if it chose the seed, it
+writes `twins: seed N` to standard error. The default is one puzzle of 24 squares, of any grade.
 
 If `make` can't find enough puzzles, it prints none. It says how many it found, and with which seed,
 so the same options with that `--seed` and that `--count` print them.

@@ -147,8 +147,8 @@ test "a booklet agrees with what solve and hint say of its shapes" with scenario
     expect puzzles.starts_with("PUZZLES (seed 5)\n") and puzzles.count("·") == 40
 
     drawings = run_command("{request} --bare").stdout.split_text("\n\n").map(part => "{part}")
-    expect drawings.size == 2
-    for index, drawing in drawings {
+    expect drawings.size == 3 and drawings[2].is_empty()
+    for index, drawing in drawings[..2] {
       title = "Puzzle {index + 1}"
       solved = run_command("solve", input: drawing).stdout
       (heading, some(solution)) = solved.cut_text(".\n\n") else panic("it has a solution")
@@ -230,14 +230,17 @@ test "any run of make can be made again from its options and what it printed" wi
 test "with no options, make gives one puzzle of 24 squares" with scenarios {
   with_tool(() => {
     drawing = run_command("make --bare").stdout
-    expect drawing.count("#") == 24 and not drawing.contains("\n\n")
+    expect drawing.count("#") == 24 and drawing.count("\n\n") == 1 and drawing.ends_with("\n\n")
   })
 }
 
-// What `make --bare` prints for these shapes, which are written with a space between their rows.
-fn bare(shapes: [Str]) -> CommandResult {
-  lines(shapes.map(rows => rows.replace(" ", "\n")).join("\n\n"))
+// Returns a list of these shapes, which are written with a space between their rows.
+fn list_of(shapes: [Str]) -> Text {
+  shapes.map(rows => rows.replace(" ", "\n") + "\n\n").join("")
 }
+
+// What `--bare` prints for them.
+fn bare(shapes: [Str]) -> CommandResult { CommandResult { stdout: list_of(shapes) } }
 
 // These seeds first grow a cut that halves 6 of 6 rows, 7 of 7 columns, 6 of 6 rows (some with
 // gaps), and 5 of 7 rows.

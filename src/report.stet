@@ -32,9 +32,10 @@ pub fn booklet(seed: Int, puzzles: [Puzzle]) -> Text {
   "PUZZLES (seed {seed})\n{rules}\n{problems}\nHINTS\n{help}\nSOLUTIONS\n{answers}"
 }
 
-// Only the shapes, in the form that the other commands read.
+// Only the shapes, in the form that the other commands read. A blank line follows even the last, so
+// that appending runs to one file never joins two shapes.
 pub fn drawings(puzzles: [Puzzle]) -> Text {
-  puzzles.map(puzzle => puzzle.shape.drawing()).join("\n")
+  puzzles.map(puzzle => "{puzzle.shape.drawing()}\n").join("")
 }
 
 fn verdict(solutions: Solutions) -> Text {
