@@ -64,20 +64,33 @@ pub spec fn halved_columns(shape: Shape, cut: Cut) -> Int {
     .count(column => is_halved(shape.squares.keys().filter(square => square.column == column), cut))
 }
 
+pub spec fn is_straight_cut(shape: Shape, cut: Cut) -> Bool {
+  length = cut_length(shape, cut)
+  (any row: Int { 3 * length_above(shape, cut, row) > 2 * length })
+    or (any column: Int { 3 * length_beside(shape, cut, column) > 2 * length })
+}
+
+pub spec fn is_neck(shape: Shape, cut: Cut) -> Bool {
+  cut_length(shape, cut) * cut_length(shape, cut) < shape.squares.size
+}
+
 // The README's four rules.
 pub spec fn is_obvious(shape: Shape, cut: Cut) -> Bool {
   opaque
-  length = cut_length(shape, cut)
   has_symmetry(shape)
-    or (any row: Int { 3 * length_above(shape, cut, row) > 2 * length })
-    or (any column: Int { 3 * length_beside(shape, cut, column) > 2 * length })
-    or length * length < shape.squares.size
+    or is_straight_cut(shape, cut)
+    or is_neck(shape, cut)
     or 3 * halved_rows(shape, cut) > 2 * shape.height
     or 3 * halved_columns(shape, cut) > 2 * shape.width
 }
 
+// Returns the first rule that applies.
 pub fn giveaway(shape: Shape, cut: Cut) -> Giveaway? {
   claim (result is not none) == is_obvious(shape, cut)
+  claim (result == :symmetric_shape) == has_symmetry(shape)
+  claim (result == :straight_cut) == (not has_symmetry(shape) and is_straight_cut(shape, cut))
+  claim (result == :short_cut)
+    == (not has_symmetry(shape) and not is_straight_cut(shape, cut) and is_neck(shape, cut))
 
   edges = edges_of(shape, cut)
   if is_symmetric(shape) {
@@ -113,10 +126,9 @@ fn is_kept_by(shape: Shape, turn: Turn) -> Bool {
 // line.
 fn is_straight(edges: [GridLine]) -> Bool {
   claim result
-    == (edges.is_empty()
-      or (any row: Int {
-        3 * edges.count(edge => edge == :above_row(row)) > 2 * edges.size
-      })
+    == ((any row: Int {
+      3 * edges.count(edge => edge == :above_row(row)) > 2 * edges.size
+    })
       or (any column: Int {
         3 * edges.count(edge => edge == :left_of_column(column)) > 2 * edges.size
       }))
@@ -130,10 +142,11 @@ fn is_straight(edges: [GridLine]) -> Bool {
     }
   }
 
-  edges.is_empty() or edges.any(line => 3 * edges.count(edge => edge == line) > 2 * edges.size)
+  edges.any(line => 3 * edges.count(edge => edge == line) > 2 * edges.size)
 }
 
-// A cut is a narrow neck if it's shorter than the side of a square that has the shape's area.
+// A cut is a narrow neck if it's shorter than the side of a square that has the shape's area. So
+// pieces that don't touch have a neck.
 fn is_short(edges: [GridLine], shape: Shape) -> Bool { edges.size * edges.size < shape.size() }
 
 // Cutting each row, or each column, in the middle is the first thing that a reader tries.

@@ -26,6 +26,12 @@ test "a bent cut through a narrow neck is obvious" {
   expect judge("#####\n.#.##\n....#\n....#") == :short_cut
 }
 
+test "pieces that don't touch have a neck, unless the shape is symmetric" {
+  expect judge("##...\n#..##\n...#.") == :short_cut
+  expect judge("##\n#\n.\n##\n#") == :short_cut
+  expect judge("##.##") == :symmetric_shape
+}
+
 test "a long, bent cut of an irregular shape isn't obvious" {
   expect judge("###\n###\n..#\n..#") is none
 }
