@@ -103,46 +103,62 @@ pub spec fn is_between_marks(lines: [Str], row: Int) -> Bool {
     })
 }
 
+// The shape has a square for each #, and no others.
+pub spec fn Shape.is_drawn_in(self, lines: [Str]) -> Bool {
+  any marks: List<Square> {
+    (every square: Square {
+      marks.has(square) == is_marked(lines, square.row, square.column)
+    })
+      and any up: Int {
+        any across: Int { are_slid(marks, @squares.keys(), up, across) }
+      }
+  }
+}
+
+// No line that looks empty has a # both above it and below it.
+pub spec fn is_unbroken(lines: [Str]) -> Bool {
+  every row, line in lines {
+    if is_between_marks(lines, row) {
+      any symbol in line.bytes { symbol != ' ' }
+    }
+  }
+}
+
+pub fn looks_empty(line: Str) -> Bool { line.bytes.all(symbol => symbol == ' ') }
+
 // Reads a drawing in which # is a square, and a period or a space is a gap. A line that looks empty
 // ends the shape, so that a list of shapes isn't mistaken for a single one.
 pub fn Shape.parse(drawing: Str) -> Shape {
-  // The shape has a square for each #, and no others.
   claim if succeeds {
-    any marks: List<Square> {
-      (every square: Square {
-        marks.has(square) == is_marked(drawing.lines(), square.row, square.column)
-      })
-        and any up: Int {
-          any across: Int { are_slid(marks, result.squares.keys(), up, across) }
-        }
-    }
+    result.is_drawn_in(drawing.lines()) and is_unbroken(drawing.lines())
   }
 
-  // Shapes with a line between them that looks empty are never taken for one.
-  claim if succeeds {
-    every row, line in drawing.lines() {
-      if is_between_marks(drawing.lines(), row) {
-        any symbol in line.bytes { symbol != ' ' }
-      }
-    }
+  Shape.parse_lines(drawing.lines())
+}
+
+pub fn Shape.parse_lines(lines: [Str]) -> Shape {
+  claim if succeeds { result.is_drawn_in(lines) }
+  claim if succeeds { is_unbroken(lines) }
+  claim if fails DrawingError.no_squares {
+    every square: Square { not is_marked(lines, square.row, square.column) }
   }
 
   var squares = List<Square>(), has_ended = false
-  for row, line in drawing.lines() {
+  for row, line in lines {
     // A blank line is above all of the squares, unless it has ended the shape.
     invariant every earlier in 0..row {
-      if drawing.lines()[earlier].bytes.all(symbol => symbol == ' ') {
+      if lines[earlier].bytes.all(symbol => symbol == ' ') {
         (every square in squares { square.row > earlier })
           or (has_ended and every square in squares { square.row < earlier })
       }
     }
 
-    if line.bytes.all(symbol => symbol == ' ') and not squares.is_empty() { has_ended = true }
+    if looks_empty(line) and not squares.is_empty() { has_ended = true }
     for column, symbol in line.bytes {
       invariant every square: Square {
         squares.has(square)
           == ((square.row < row or (square.row == row and square.column < column))
-            and is_marked(drawing.lines(), square.row, square.column))
+            and is_marked(lines, square.row, square.column))
       }
 
       match symbol {
