@@ -1,9 +1,9 @@
 // Makes puzzles, by growing shapes and keeping the good ones.
 import random
+import ./catalog { Catalog, are_same }
 import ./cut { Cut }
 import ./grading { Grade }
 import ./grower
-import ./movement { Turn }
 import ./obvious
 import ./shape { Shape }
 import ./solver
@@ -36,6 +36,12 @@ fn Puzzle.of(shape: Shape, grade: Grade? = none) -> Puzzle? {
   Puzzle { shape, cut, guesses }
 }
 
+pub spec fn has_no_repeats(puzzles: [Puzzle]) -> Bool {
+  every j in 0..puzzles.size {
+    every i in 0..j { not are_same(puzzles[j].shape, puzzles[i].shape) }
+  }
+}
+
 // Some requests can't be met, such as a hard puzzle of 8 squares. The search ends after this many
 // tries in a row have given nothing new.
 pub const patience = 5000
@@ -66,13 +72,16 @@ pub fn make(
     }
   }
 
-  var rng = random.new(seed), puzzles = List<Puzzle>(), tried = Set<Text>(), misses = 0
+  claim if succeeds { has_no_repeats(result) }
+
+  var rng = random.new(seed), puzzles = List<Puzzle>(), tried = Catalog(), misses = 0
   while puzzles.size < count {
     if misses == max_misses { fail GaveUp { made: puzzles.size } }
     misses += 1
 
     shape = grower.grow_shape(edit rng, size) else continue
-    if not tried.add(standard_drawing(shape)) { continue }
+    if tried.has(shape) { continue }
+    tried.add(shape)
     puzzle = Puzzle.of(shape, grade) else continue
 
     puzzles.push(puzzle)
@@ -80,9 +89,4 @@ pub fn make(
   }
 
   puzzles
-}
-
-// Returns the same drawing however the shape is turned or flipped.
-fn standard_drawing(shape: Shape) -> Text {
-  Turn.all.map(turn => shape.turned(turn).drawing()).min() else panic("there are eight turns")
 }
