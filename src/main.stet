@@ -7,6 +7,7 @@ import ./hints
 import ./maker
 import ./report
 import ./shape { Shape }
+import ./shape_list { Entry }
 import ./solver
 
 // Makes and solves puzzles in which a shape is cut into two identical, connected pieces.
@@ -22,6 +23,7 @@ data MakeOptions {
   grade: Grade?,                    // keep only the puzzles of this grade
   seed: Int?,                       // make the same puzzles again
   bare: Bool,                       // print only the shapes, as solve and hint read them
+  avoid: List<cli.File>,            // leave out the shapes that are listed in this file
 }
 
 type PuzzleCount = Int where it >= 1
@@ -37,7 +39,11 @@ data HintOptions {
 Command is cli.Cli
 
 MakeOptions is cli.Cli {
-  squares as "--squares N", count as "--count N", grade as "--grade", seed as "--seed N"
+  squares as "--squares N",
+  count as "--count N",
+  grade as "--grade",
+  seed as "--seed N",
+  avoid as "--avoid FILE"
 }
 
 HintOptions is cli.Cli { level as "--level N" }
@@ -54,15 +60,33 @@ fn lost_output(reason: Str) -> Failure {
   Failure { exit_code: 3, message: "the output is incomplete: {reason}" }
 }
 
+// Reads standard input if there's no path.
+fn read_text(path: Path?) -> Text {
+  bytes = io.reader_or_stdin(path).read_all() catch error { fail bad_input("{error}") }
+  bytes.utf8_lossy()
+}
+
+fn unknown_symbol(line: Int, column: Int) -> Text {
+  "line {line}, column {column}: expected # for a square, or a period or a space for a gap"
+}
+
 fn read_shape(file: cli.FileOrDash?) -> Shape {
-  drawing = io.reader_or_stdin(file?.path()).read_all() catch error { fail bad_input("{error}") }
-  Shape.parse(drawing.utf8_lossy()) catch error {
+  drawing = read_text(file?.path())
+  Shape.parse(drawing) catch error {
     fail bad_input(match error {
       :no_squares => "the drawing has no squares: write # for each one"
       :second_shape(line) => "line {line}: a second shape begins here, but give one at a time"
-      :unknown_symbol(line, column) =>
-        "line {line}, column {column}: expected # for a square, or a period or a space for a gap"
+      :unknown_symbol(line, column) => unknown_symbol(line, column)
     })
+  }
+}
+
+// Reads standard input if there's no file.
+fn read_list(file: cli.File?) -> List<Entry> {
+  source = file?.text() else "standard input"
+  text = read_text(file?.path())
+  shape_list.parse(source, text) catch error {
+    fail bad_input("{source}, {unknown_symbol(error.line, error.column)}")
   }
 }
 
@@ -77,8 +101,9 @@ fn name_seed(seed: Int) {
 }
 
 fn make(options: MakeOptions) -> u8 {
+  avoided = options.avoid.flat_map(file => read_list(file).map(entry => entry.shape))
   seed = options.seed else Random.below(1_000_000_000)
-  puzzles = maker.make(seed, options.squares, options.grade, options.count) catch gave_up {
+  puzzles = maker.make(seed, options.squares, options.grade, options.count, avoided) catch gave_up {
     progress =
       "found {gave_up.made} of {options.count.with_noun("puzzle", "puzzles")} with seed {seed}"
     fail no_answer(

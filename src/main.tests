@@ -1,5 +1,5 @@
 // These tests run the real main on a simulated machine.
-import server/scenarios { CommandResult, run_command }
+import server/scenarios { CommandResult, run_command, write_file }
 
 fn with_tool(scene: fn()) {
   scenarios.run(main, autostart: false, files: [("domino", "##\n")], scene)
@@ -329,5 +329,123 @@ test "make refuses what it can't do" with scenarios {
       1,
       "found 0 of 1 puzzle with seed 2, then none in 5000 tries: try another size, grade or count",
     )
+  })
+}
+
+test "make leaves out the listed shapes, any way up, and the next ones fill the count"
+    with scenarios {
+  older = list_of([
+    "....#.. ..####. .#####. .###### ######. .##....",
+    "###",
+    "...#.. .####. #####. .####. .##### ..#### ....#.",
+  ])
+
+  expected = bare([
+    "..#... ..###. .##### ###### ..#### ...### ...##.",
+    "...#... ######. ####### .###.## ####... ..#....",
+    "...#... #####.. .####.. .####.. ..####. ..##### .....#.",
+  ])
+
+  with_tool(() => {
+    write_file("2025.txt", older)
+    write_file("empty.txt", "")
+    write_file("2026.txt", "..##....\n..#####.\n.#######\n##.#####\n...##.#.\n")
+    lists = "--avoid 2025.txt --avoid empty.txt --avoid 2026.txt"
+    expect run_command("make --seed 7 --count 3 --bare {lists}") == expected
+  })
+}
+
+test "listed puzzles don't make the search give up" with scenarios {
+  listed = list_of([
+    ".##.. ####. .###. ..##. ..### ..##.",
+    "...## .#### .#### ####. .##..",
+    "...### ..#### #####. ####..",
+    ".##... ###### .##### ....## ....#.",
+    "....##. ..##### ######. .###...",
+    ".#..... ######. ####### ....##.",
+  ])
+
+  with_tool(() => {
+    write_file("old.txt", listed)
+    expect run_command("make --squares 16 --grade medium --seed 3 --bare --avoid old.txt")
+      == bare(["...#. ...## ..### .#### ####. .##.."])
+  })
+}
+
+test "giving up counts only the unlisted puzzles, which can then be made" with scenarios {
+  listed = list_of([
+    "..#. ###. #### ##.. ##..",
+    "..#. ..#. .### #### ###.",
+    ".##. ..#. .##. .### ####",
+    "##.. .### .### ###. ..#.",
+    ".#.... .###.. ###### ..##..",
+    ".## .## ### ### ##.",
+    ".#### .##.. .##.. ####.",
+    ".#... .#... ####. ####. ...##",
+    "..#. .### .##. .### ###.",
+    "#### #### .#.. .#.. .##.",
+    "...#. ..##. ..### .#### ##...",
+    "..#.. ..### ..##. ####. ..##.",
+    ".##. #### ###. ##.. .#..",
+    "..###. ###### ...##. ....#.",
+    "..#. ..## #### #### .#..",
+    "#.... ##### ####. #..#.",
+    ".##.. .###. ####. ..###",
+    "...#. .###. ##### ..###",
+    "...# .### .##. .##. ###. ..#.",
+    "....## ..###. #####. ...##.",
+    "...##. ###### .####.",
+    "##### ####. #..#. #....",
+    "#... ##.. .### .### .##. ..#.",
+    ".#... ##### ###.# ##...",
+    "##### ###.# ##... .#...",
+    "##.. .#.. ##.. ###. ####",
+  ])
+
+  with_tool(() => {
+    write_file("old.txt", listed)
+    request = "make --squares 12 --seed 4 --avoid old.txt"
+    expect run_command("{request} --count 3") == refusal(
+      1,
+      "found 2 of 3 puzzles with seed 4, then none in 5000 tries: try another size, grade or count",
+    )
+
+    expect run_command("{request} --count 2").stdout.count("lands on") == 2
+  })
+}
+
+test "runs that are appended to the list they avoid carry on the seed's puzzles" with scenarios {
+  with_tool(() => {
+    var published = ""
+    for _ in 0..3 {
+      write_file("published", published)
+      published.add(run_command("make --seed 9 --count 4 --bare --avoid published").stdout)
+    }
+
+    expect published == run_command("make --seed 9 --count 12 --bare").stdout
+  })
+}
+
+test "a run with a list can be made again from its options and what it printed" with scenarios {
+  request = "make --squares 12 --count 5 --avoid old {each("", "--bare")}"
+  with_tool(() => {
+    write_file("old", run_command("make --squares 12 --count 12 --seed 1 --bare").stdout)
+    first = run_command(request)
+    seed = number_after("seed ", first.stdout + first.stderr)
+    expect run_command("{request} --seed {seed}") == CommandResult { stdout: first.stdout }
+  })
+}
+
+test "make stops at a list that it can't read, before it names a seed" with scenarios {
+  with_tool(() => {
+    write_file("typo", "##\n\n#o\n")
+    expect run_command("make --bare --avoid domino --avoid missing")
+      == refusal(2, "\"missing\": no such file or folder")
+    expect run_command("make --bare --avoid typo") == refusal(
+      2,
+      "typo, line 3, column 2: expected # for a square, or a period or a space for a gap",
+    )
+
+    expect run_command("make --avoid -", input: "##").exit_code == 2
   })
 }

@@ -42,19 +42,26 @@ pub spec fn has_no_repeats(puzzles: [Puzzle]) -> Bool {
   }
 }
 
+pub spec fn are_unlisted(puzzles: [Puzzle], avoided: [Shape]) -> Bool {
+  every puzzle in puzzles {
+    every listed in avoided { not are_same(puzzle.shape, listed) }
+  }
+}
+
 // Some requests can't be met, such as a hard puzzle of 8 squares. The search ends after this many
 // tries in a row have given nothing new.
 pub const patience = 5000
 
 pub data GaveUp { made: Int }
 
-// Returns `count` puzzles, none of which is another one turned or flipped. With no grade, any will
-// do.
+// Returns `count` puzzles, none of which is another one or an avoided shape, even turned or
+// flipped. With no grade, any will do.
 pub fn make(
   seed: Int,
   size: SquareCount,
   grade: Grade?,
   count: Int,
+  avoided: [Shape] = [],
   max_misses: Int = patience,
 ) -> List<Puzzle> {
   // They're what was asked for.
@@ -72,8 +79,9 @@ pub fn make(
     }
   }
 
-  claim if succeeds { has_no_repeats(result) }
+  claim if succeeds { has_no_repeats(result) and are_unlisted(result, avoided) }
 
+  listed = Catalog.of(avoided)
   var rng = random.new(seed), puzzles = List<Puzzle>(), tried = Catalog(), misses = 0
   while puzzles.size < count {
     if misses == max_misses { fail GaveUp { made: puzzles.size } }
@@ -84,8 +92,9 @@ pub fn make(
     tried.add(shape)
     puzzle = Puzzle.of(shape, grade) else continue
 
-    puzzles.push(puzzle)
+    // A listed puzzle counts as found, so that a long list never ends the search early.
     misses = 0
+    if not listed.has(shape) { puzzles.push(puzzle) }
   }
 
   puzzles

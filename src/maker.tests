@@ -1,4 +1,5 @@
 import ./model { Place }
+import ./movement { Turn }
 
 fn piece_of(puzzle: Puzzle) -> List<Place> {
   puzzle.cut.piece.squares.map(square => (square.row, square.column)).sorted()
@@ -111,6 +112,46 @@ test "every good shape is kept, and only misses in a row end the search" {
   for wait in Set.of(waits) {
     made = make(seed, size, none, 20, max_misses: wait - 1).size catch gave_up { gave_up.made }
     expect made == waits.find_where(tries => tries >= wait)
+  }
+}
+
+test "a list takes out just its puzzles, and the search ends at the same try as without it" {
+  (seed, size) = each((1, 12), (3, 16))
+  expected = puzzles_by_model(seed, size, 20)
+  waits = expected.map(((_, tries)) => tries)
+
+  // Of the seed's puzzles, the list has two in three, turned in every way. It also has all of the
+  // other shapes that the seed grows on the way, which are still misses.
+  unlisted = [2, 5, 8, 11, 14, 17, 19]
+  kept = unlisted.map(number => expected[number].0)
+  kept_layouts = Set.of(kept.flat_map(drawing => model.layouts(model.places_in(drawing))))
+  var rng = random.new(seed), avoided = List<Shape>()
+  for tries in 0..waits.sum() {
+    shape = grower.grow_shape(edit rng, size) else continue
+    if not kept_layouts.has(model.places_in(shape.drawing())) {
+      avoided.push(shape.turned(Turn.all[tries % 8]))
+    }
+  }
+
+  longest = waits.max() else panic("it found some")
+  expect make(seed, size, none, kept.size, avoided, longest).map(puzzle => puzzle.shape.drawing())
+    == kept
+
+  for wait in Set.of(waits) {
+    reached = waits.find_where(tries => tries >= wait) else panic("it's one of them")
+    made = make(seed, size, none, kept.size, avoided, wait - 1).size catch gave_up { gave_up.made }
+    expect made == unlisted.count(number => number < reached)
+  }
+}
+
+test "a listed puzzle of another grade is still a miss" {
+  others = make(1, 20, none, 100)
+    .map(puzzle => puzzle.shape)
+    .filter(shape => grading.grade_for(grading.count_guesses(shape)) != :hard)
+  for max_misses in [20, 50, 100, 200] {
+    without = make(1, 20, :hard, 5, [], max_misses).size catch gave_up { gave_up.made }
+    expect without
+      == (make(1, 20, :hard, 5, others, max_misses).size catch gave_up { gave_up.made })
   }
 }
 
