@@ -2,6 +2,7 @@
 import cli
 import io
 import system
+import ./book
 import ./grading { Grade }
 import ./hints
 import ./maker
@@ -13,9 +14,10 @@ import ./solver
 // Makes and solves puzzles in which a shape is cut into two identical, connected pieces.
 // Draw a shape with # for each square, and a period or a space for each gap.
 type Command =
-  | make(MakeOptions)                           // make new puzzles, with their hints and solutions
+  | make(MakeOptions)  // make new puzzles, with their hints and solutions
+  | book(files: List<cli.FileOrDash>, BookOptions)  // make a booklet from lists of shapes
   | solve(file: cli.FileOrDash?, SolveOptions)  // solve the shape in a file, or on standard input
-  | hint(file: cli.FileOrDash?, HintOptions)    // give hints for it, without the solution
+  | hint(file: cli.FileOrDash?, HintOptions)  // give hints for it, without the solution
 
 data MakeOptions {
   squares: maker.SquareCount = 24,  // the size of each shape
@@ -27,6 +29,10 @@ data MakeOptions {
 }
 
 type PuzzleCount = Int where it >= 1
+
+data BookOptions {
+  avoid: List<cli.File>,  // refuse the shapes that are listed in this file
+}
 
 data SolveOptions {
   max: solver.Limit = 10,  // the most solutions to show
@@ -46,6 +52,7 @@ MakeOptions is cli.Cli {
   avoid as "--avoid FILE"
 }
 
+BookOptions is cli.Cli { avoid as "--avoid FILE" }
 HintOptions is cli.Cli { level as "--level N" }
 SolveOptions is cli.Cli { max as "--max N" }
 
@@ -94,6 +101,8 @@ fn print(text: Str) {
   io.with_stdout(add => add(text)) catch error { fail lost_output("{error}") }
 }
 
+fn complain(message: Str) { Log.line("twins: {system.unquoted_line(message)}") }
+
 fn name_seed(seed: Int) {
   if Stderr.write("twins: seed {seed}\n") is :failed(_) {
     fail lost_output("seed {seed} couldn't be written")
@@ -114,6 +123,28 @@ fn make(options: MakeOptions) -> u8 {
   // The seed goes first, so that shapes are never out without it, even if printing is cut short.
   if options.bare and options.seed is none { name_seed(seed) }
   print(if options.bare { report.drawings(puzzles) } else { report.booklet(seed, puzzles) })
+  0
+}
+
+// Returns the exit code, which is 1 if any shape is unfit.
+fn make_book(files: [cli.FileOrDash], options: BookOptions) -> u8 {
+  avoided = options.avoid.flat_map(file => read_list(file))
+  entries = if files.is_empty() {
+    read_list(none)
+  } else {
+    files.flat_map(file => read_list(file.file()))
+  }
+
+  if entries.is_empty() {
+    fail bad_input("there are no shapes for the book: write # for each square")
+  }
+
+  puzzles = book.compile(entries, avoided) catch refusal {
+    for unfit in refusal.unfit { complain(report.of_unfit(unfit)) }
+    return 1
+  }
+
+  print(report.booklet(none, puzzles))
   0
 }
 
@@ -139,6 +170,7 @@ fn hint(shape: Shape, options: HintOptions) -> u8 {
 fn run(command: Command) -> u8 {
   match command {
     :make(options) => make(options)
+    :book(files, options) => make_book(files, options)
     :solve(file, options) => solve(read_shape(file), options)
     :hint(file, options) => hint(read_shape(file), options)
   }
@@ -147,6 +179,7 @@ fn run(command: Command) -> u8 {
 fn main() -> u8 {
   command = cli.read<Command>("twins") catch error { return cli.report(error) }
   run(command) catch failure {
-    io.report(failure.exit_code, "twins: {system.unquoted_line(failure.message)}")
+    complain(failure.message)
+    failure.exit_code
   }
 }

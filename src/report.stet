@@ -1,9 +1,11 @@
 // The words that the commands print.
+import ./book { Unfit }
 import ./cut { Cut }
 import ./grading
 import ./hints
 import ./maker { Puzzle }
 import ./movement { Turn }
+import ./obvious { Giveaway }
 import ./picture
 import ./shape { Shape }
 import ./solver { Solutions }
@@ -19,7 +21,8 @@ pub fn of_solutions(shape: Shape, solutions: Solutions) -> Text {
 }
 
 // All of the puzzles come first, then the hints and then the solutions, so that nothing is spoiled.
-pub fn booklet(seed: Int, puzzles: [Puzzle]) -> Text {
+// There's no seed if the shapes were chosen.
+pub fn booklet(seed: Int?, puzzles: [Puzzle]) -> Text {
   var problems = "", help = "", answers = ""
   for index, puzzle in puzzles {
     title = "Puzzle {index + 1}"
@@ -29,13 +32,33 @@ pub fn booklet(seed: Int, puzzles: [Puzzle]) -> Text {
   }
 
   rules = "Cut each shape into two connected pieces that match. A piece may be turned or flipped."
-  "PUZZLES (seed {seed})\n{rules}\n{problems}\nHINTS\n{help}\nSOLUTIONS\n{answers}"
+  heading = if seed is some(number) { "PUZZLES (seed {number})" } else { "PUZZLES" }
+  "{heading}\n{rules}\n{problems}\nHINTS\n{help}\nSOLUTIONS\n{answers}"
 }
 
 // Only the shapes, in the form that the other commands read. A blank line follows even the last, so
 // that appending runs to one file never joins two shapes.
 pub fn drawings(puzzles: [Puzzle]) -> Text {
   puzzles.map(puzzle => "{puzzle.shape.drawing()}\n").join("")
+}
+
+pub fn of_unfit(unfit: Unfit) -> Text {
+  reason = match unfit.reason {
+    :flawed(:no_solution) => "no solution"
+    :flawed(:several_solutions) => "several solutions"
+    :flawed(:obvious_cut(giveaway)) => "obvious cut: {rule_name(giveaway)}"
+    :published(first) => "published at {first.place()}"
+    :repeats(first) => "repeats {first.place()}"
+  }
+
+  "{unfit.entry.place()}: {reason}"
+}
+
+table rule_name(giveaway: Giveaway) -> Str {
+  :symmetric_shape => "symmetric"
+  :straight_cut    => "straight"
+  :short_cut       => "neck"
+  :halving_cut     => "halving"
 }
 
 fn verdict(solutions: Solutions) -> Text {

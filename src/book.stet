@@ -1,0 +1,52 @@
+// Makes a book from chosen shapes, if every one of them is fit to publish.
+import ./catalog { Catalog }
+import ./cut { Cut }
+import ./maker { Flaw, Puzzle, are_unlisted, has_no_repeats }
+import ./shape { Shape }
+import ./shape_list { Entry }
+
+// The last two hold the first entry that has the same shape.
+pub type Reason = flawed(Flaw) | published(Entry) | repeats(Entry)
+
+pub data Unfit { entry: Entry, reason: Reason }
+
+// Has every unfit shape, in the order that they were given.
+pub data Refusal { unfit: List<Unfit> }
+
+// Returns a puzzle for each entry, in order.
+pub fn compile(entries: [Entry], avoided: [Entry]) -> List<Puzzle> {
+  claim if succeeds {
+    result.size == entries.size
+      and every at, puzzle in result { identical(puzzle.shape, entries[at].shape) }
+  }
+
+  claim if succeeds {
+    has_no_repeats(result) and are_unlisted(result, avoided.map(entry => entry.shape))
+  }
+
+  listed = Catalog.of(avoided.map(entry => entry.shape))
+  var earlier = Catalog(), puzzles = List<Puzzle>(), unfit = List<Unfit>()
+  for entry in entries {
+    published = listed.find(entry.shape).map(first => avoided[first])
+    repeated = earlier.find(entry.shape).map(first => entries[first])
+    earlier.add(entry.shape)
+    cut = fit_cut(entry.shape, published, repeated) catch reason {
+      unfit.push(Unfit { entry, reason })
+      continue
+    }
+
+    // Grading takes the most time, and a book that's refused needs no grades.
+    if unfit.is_empty() { puzzles.push(Puzzle(entry.shape, cut)) }
+  }
+
+  if not unfit.is_empty() { fail Refusal { unfit } }
+  puzzles
+}
+
+// Fails with the first reason that applies.
+fn fit_cut(shape: Shape, published: Entry?, repeated: Entry?) -> Cut {
+  cut = maker.fair_cut(shape) catch flaw { fail Reason.flawed(flaw) }
+  if published is some(first) { fail Reason.published(first) }
+  if repeated is some(first) { fail Reason.repeats(first) }
+  cut
+}
