@@ -50,3 +50,11 @@ fn fit_cut(shape: Shape, published: Entry?, repeated: Entry?) -> Cut {
   if repeated is some(first) { fail Reason.repeats(first) }
   cut
 }
+
+// Puts the fewest guesses first. Ties keep their order.
+pub fn sort(edit puzzles: List<Puzzle>) {
+  claim is_permutation(puzzles, old puzzles)
+  claim every at in 1..puzzles.size { puzzles[at - 1].guesses <= puzzles[at].guesses }
+
+  puzzles.sort_by_int(puzzle => puzzle.guesses)
+}

@@ -92,3 +92,16 @@ test "a book is accepted or refused just as the model says, whichever way up its
     "several solutions",
   ]
 }
+
+test "sorting puts the fewest guesses first, and ties keep their order" {
+  given = maker.make(1, 24, none, 100) + maker.make(1, 12, none, 10)
+  var puzzles = copy given, expected = List<Text>()
+  sort(edit puzzles)
+  for guesses in Set.of(given.map(puzzle => puzzle.guesses)).keys().sorted() {
+    for puzzle in given {
+      if puzzle.guesses == guesses { expected.push(puzzle.shape.drawing()) }
+    }
+  }
+
+  expect puzzles.map(puzzle => puzzle.shape.drawing()) == expected
+}

@@ -31,6 +31,8 @@ data MakeOptions {
 type PuzzleCount = Int where it >= 1
 
 data BookOptions {
+  sort: Bool,             // put the puzzles with the fewest guesses first
+  bare: Bool,             // print only the shapes, after the same checks
   avoid: List<cli.File>,  // refuse the shapes that are listed in this file
 }
 
@@ -139,12 +141,13 @@ fn make_book(files: [cli.FileOrDash], options: BookOptions) -> u8 {
     fail bad_input("there are no shapes for the book: write # for each square")
   }
 
-  puzzles = book.compile(entries, avoided) catch refusal {
+  var puzzles = book.compile(entries, avoided) catch refusal {
     for unfit in refusal.unfit { complain(report.of_unfit(unfit)) }
     return 1
   }
 
-  print(report.booklet(none, puzzles))
+  if options.sort { book.sort(edit puzzles) }
+  print(if options.bare { report.drawings(puzzles) } else { report.booklet(none, puzzles) })
   0
 }
 

@@ -625,7 +625,7 @@ test "book names the first place of a shape that's published or repeated" with s
     ]))
     write_file("2025.txt", list_of(["###", ".##.. ##### ###.. ##..."]))
     write_file("2026.txt", list_of(["..##. ##### ..### ...##"]))
-    expect run_command("book a.txt b.txt --avoid 2025.txt --avoid 2026.txt")
+    expect run_command("book a.txt b.txt {each("", "--bare")} --avoid 2025.txt --avoid 2026.txt")
       == CommandResult { exit_code: 1, stderr: "{expected}\n" }
   })
 }
@@ -660,5 +660,42 @@ test "a book needs a shape, but not one from every list" with scenarios {
     expect run_command(each("book", "book empty", "book empty - --avoid domino"), input: "..\n\n")
       == refusal(2, "there are no shapes for the book: write # for each square")
     expect run_command("book empty - empty --avoid empty", input: hook).exit_code == 0
+  })
+}
+
+test "book sorts the shapes of several lists, and can print them bare" with scenarios {
+  picks = list_of([
+    "...#.. .####. #####. .####. .##### ..#### ....#.",
+    "..##.. .###.. ###... .###.. .##### ..#### ..###. ...#..",
+    "...",
+  ])
+
+  input = list_of([
+    ".....#. ...###. .#####. .###### .#####. ###.... .#.....",
+    ".....#. .###.## .#####. ######. ..##... .##.... .##.... .#.....",
+  ])
+
+  expected = bare([
+    ".....#. .###.## .#####. ######. ..##... .##.... .##.... .#.....",
+    "..##.. .###.. ###... .###.. .##### ..#### ..###. ...#..",
+    ".....#. ...###. .#####. .###### .#####. ###.... .#.....",
+    "...#.. .####. #####. .####. .##### ..#### ....#.",
+  ])
+
+  with_tool(() => {
+    write_file("a.txt", picks)
+    write_file("old.txt", list_of(["..#... ..###. .##### ###### ..#### ...### ...##."]))
+    expect run_command("book a.txt - --sort --bare --avoid old.txt", input) == expected
+    expect run_command("book a.txt - --sort", input) == run_command("book", input: expected.stdout)
+    expect run_command("book - --bare", input) == CommandResult { stdout: input }
+  })
+}
+
+test "a bare book has the same checks, and leaves out the margins" with scenarios {
+  with_tool(() => {
+    expect run_command("book --bare", input: ".\n  ###\n  ###\n....#\n    #.")
+      == CommandResult { stdout: "{hook}\n" }
+    expect run_command("book --bare --sort - domino", input: hook)
+      == refusal(1, "domino, line 1: obvious cut: symmetric")
   })
 }
