@@ -1,5 +1,5 @@
 // Makes a book from chosen shapes, if every one of them is fit to publish.
-import ./catalog { Catalog }
+import ./catalog { Catalog, are_same }
 import ./cut { Cut }
 import ./maker { Flaw, Puzzle, are_unlisted, has_no_repeats }
 import ./shape { Shape }
@@ -9,6 +9,18 @@ import ./shape_list { Entry }
 pub type Reason = flawed(Flaw) | published(Entry) | repeats(Entry)
 
 pub data Unfit { entry: Entry, reason: Reason }
+
+spec fn Unfit.is_justified(self, entries: [Entry], avoided: [Entry]) -> Bool {
+  any at, entry in entries {
+    identical(entry, @entry) and match @reason {
+      :flawed(flaw) => flaw.is_true_of(entry.shape)
+      :published(first) => are_same(entry.shape, first.shape)
+        and any other in avoided { identical(other, first) }
+      :repeats(first) => are_same(entry.shape, first.shape)
+        and any i in 0..at { identical(entries[i], first) }
+    }
+  }
+}
 
 // Has every unfit shape, in the order that they were given.
 pub data Refusal { unfit: List<Unfit> }
@@ -24,9 +36,24 @@ pub fn compile(entries: [Entry], avoided: [Entry]) -> List<Puzzle> {
     has_no_repeats(result) and are_unlisted(result, avoided.map(entry => entry.shape))
   }
 
+  // A book is only refused for reasons that are true.
+  claim if fails Refusal(refusal) {
+    refusal.unfit.size > 0 and every unfit in refusal.unfit { unfit.is_justified(entries, avoided) }
+  }
+
   listed = Catalog.of(avoided.map(entry => entry.shape))
   var earlier = Catalog(), puzzles = List<Puzzle>(), unfit = List<Unfit>()
-  for entry in entries {
+  for at, entry in entries {
+    invariant earlier.shapes.size == at
+      and every i in 0..at { identical(earlier.shapes[i], entries[i].shape) }
+    invariant if unfit.is_empty() {
+      puzzles.size == at
+        and every i, puzzle in puzzles { identical(puzzle.shape, entries[i].shape) }
+    }
+
+    invariant has_no_repeats(puzzles)
+    invariant every refused in unfit { refused.is_justified(entries, avoided) }
+
     published = listed.find(entry.shape).map(first => avoided[first])
     repeated = earlier.find(entry.shape).map(first => entries[first])
     earlier.add(entry.shape)

@@ -1,12 +1,18 @@
 // Finds a shape among others, however it's slid, turned or flipped.
 import ./grid { Square }
 import ./movement { Movement, Turn }
-import ./shape { Shape }
+import ./shape { Shape, turn_settles_shift }
 
 // Some movement lays one shape exactly on the other.
 pub spec fn are_same(one: Shape, other: Shape) -> Bool {
   any movement: Movement {
     movement.carries_onto(one.squares.keys(), other.squares.keys())
+  }
+}
+
+spec fn are_same_by(one: Shape, other: Shape, turn: Turn) -> Bool {
+  any movement: Movement {
+    movement.turn == turn and movement.carries_onto(one.squares.keys(), other.squares.keys())
   }
 }
 
@@ -62,11 +68,45 @@ pub fn Catalog.find(self, shape: Shape) -> Int? {
 }
 
 fn Catalog.find_turned(self, shape: Shape, turn: Turn) -> Int? {
-  @first_numbers.get(shape.turned(turn).squares.keys())
+  claim if result is some(first) {
+    0 <= first < @shapes.size and are_same(shape, @shapes[first])
+  }
+
+  claim every number, other in @shapes {
+    if are_same_by(shape, other, turn) { result is some(first) and first <= number }
+  }
+
+  turned = shape.turned(turn)
+  prove every other in @shapes {
+    if are_same_by(shape, other, turn) { other.squares.keys() == turned.squares.keys() }
+  } by {
+    turn_settles_squares(shape, turn, turned, other)
+  }
+
+  @first_numbers.get(turned.squares.keys())
 }
 
 pub fn Catalog.has(self, shape: Shape) -> Bool {
   claim result == any other in @shapes { are_same(shape, other) }
 
   Turn.all.any(turn => @find_turned(shape, turn) is not none)
+}
+
+proof fn turn_settles_squares(shape: Shape, turn: Turn, turned: Shape, other: Shape) {
+  require are_same_by(shape, turned, turn), are_same_by(shape, other, turn)
+  claim other.squares.keys() == turned.squares.keys()
+
+  prove every one: Movement {
+    every two: Movement {
+      if one.turn == two.turn
+          and one.carries_onto(shape.squares.keys(), turned.squares.keys())
+          and two.carries_onto(shape.squares.keys(), other.squares.keys()) {
+        turned.squares == other.squares
+      }
+    }
+  } by {
+    turn_settles_shift(shape, one, turned, two, other)
+  }
+
+  same_members_sorted(other.squares.keys(), turned.squares.keys(), (a, b) => a < b)
 }

@@ -105,6 +105,7 @@ pub spec fn is_between_marks(lines: [Str], row: Int) -> Bool {
 
 // The shape has a square for each #, and no others.
 pub spec fn Shape.is_drawn_in(self, lines: [Str]) -> Bool {
+  opaque
   any marks: List<Square> {
     (every square: Square {
       marks.has(square) == is_marked(lines, square.row, square.column)

@@ -22,37 +22,51 @@ spec fn is_one_drawing(lines: [Str], start: Int, end: Int) -> Bool {
 }
 
 spec fn has_squares(lines: [Str]) -> Bool {
+  opaque
   any square: Square { is_marked(lines, square.row, square.column) }
 }
 
-pub fn parse(source: Str, text: Str) -> List<Entry> {
-  // Each shape is one whole drawing.
-  claim if succeeds {
-    every entry in result {
-      any start: Int {
-        any end: Int {
-          is_one_drawing(text.lines(), start, end)
-            and entry.shape.is_drawn_in(text.lines()[start..end])
-        }
+// Whether the shape is one whole drawing of the list.
+spec fn is_listed(shape: Shape, lines: [Str]) -> Bool {
+  any start: Int {
+    any end: Int {
+      is_one_drawing(lines, start, end) and shape.is_drawn_in(lines[start..end])
+    }
+  }
+}
+
+// Whether there's an entry for each drawing that has a square, and ends above this row.
+spec fn miss_none(entries: [Entry], lines: [Str], row: Int) -> Bool {
+  every start: Int {
+    every end: Int {
+      if end < row and is_one_drawing(lines, start, end) and has_squares(lines[start..end]) {
+        any entry in entries { entry.shape.is_drawn_in(lines[start..end]) }
       }
     }
+  }
+}
+
+pub fn parse(source: Str, text: Str) -> List<Entry> {
+  claim if succeeds {
+    every entry in result { is_listed(entry.shape, text.lines()) }
   }
 
-  // No drawing that has a square is lost.
-  claim if succeeds {
-    every start: Int {
-      every end: Int {
-        if is_one_drawing(text.lines(), start, end) and has_squares(text.lines()[start..end]) {
-          any entry in result { entry.shape.is_drawn_in(text.lines()[start..end]) }
-        }
-      }
-    }
-  }
+  claim if succeeds { miss_none(result, text.lines(), text.lines().size + 1) }
 
   lines = text.lines()
   var entries = List<Entry>(), start = 0
   for end in 0..lines.size + 1 {
+    invariant 0 <= start <= end and (end > lines.size or start == 0 or is_blank(lines[start - 1]))
+    invariant every row in start..end { row < lines.size and not is_blank(lines[row]) }
+    invariant every entry in entries { is_listed(entry.shape, lines) }
+    invariant miss_none(entries, lines, end)
+
     if end < lines.size and not looks_empty(lines[end]) { continue }
+    prove is_one_drawing(lines, start, end)
+    prove every other: Int {
+      if is_one_drawing(lines, other, end) { other == start }
+    }
+
     if read_entry(source, lines[start..end], start) is some(entry) { entries.push(entry) }
     start = end + 1
   }
