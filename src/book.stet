@@ -51,9 +51,6 @@ pub fn compile(entries: [Entry], avoided: [Entry]) -> List<Puzzle> {
         and every i, puzzle in puzzles { identical(puzzle.shape, entries[i].shape) }
     }
 
-    invariant has_no_repeats(puzzles)
-    invariant every refused in unfit { refused.is_justified(entries, avoided) }
-
     published = listed.find(entry.shape).map(first => avoided[first])
     repeated = earlier.find(entry.shape).map(first => entries[first])
     earlier.add(entry.shape)

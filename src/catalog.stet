@@ -96,6 +96,7 @@ proof fn turn_settles_squares(shape: Shape, turn: Turn, turned: Shape, other: Sh
   require are_same_by(shape, turned, turn), are_same_by(shape, other, turn)
   claim other.squares.keys() == turned.squares.keys()
 
+  // The turn leaves only one place for the squares, and both shapes list them in reading order.
   prove every one: Movement {
     every two: Movement {
       if one.turn == two.turn

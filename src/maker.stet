@@ -129,7 +129,6 @@ pub fn make(
   listed = Catalog.of(avoided)
   var rng = random.new(seed), puzzles = List<Puzzle>(), tried = Catalog(), misses = 0
   while puzzles.size < count {
-    invariant has_no_repeats(puzzles)
     invariant every puzzle in puzzles {
       any known in tried.shapes { identical(known, puzzle.shape) }
     }

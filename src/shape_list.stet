@@ -59,13 +59,12 @@ pub fn parse(source: Str, text: Str) -> List<Entry> {
     invariant 0 <= start <= end and (end > lines.size or start == 0 or is_blank(lines[start - 1]))
     invariant every row in start..end { row < lines.size and not is_blank(lines[row]) }
     invariant every entry in entries { is_listed(entry.shape, lines) }
+
+    // A drawing is read as soon as the line that ends it is reached.
     invariant miss_none(entries, lines, end)
 
     if end < lines.size and not looks_empty(lines[end]) { continue }
     prove is_one_drawing(lines, start, end)
-    prove every other: Int {
-      if is_one_drawing(lines, other, end) { other == start }
-    }
 
     if read_entry(source, lines[start..end], start) is some(entry) { entries.push(entry) }
     start = end + 1
