@@ -79,3 +79,45 @@ for grade in easy medium hard; do
 done
 
 expect_quick easy 1000 1 3
+
+# A large puzzle goes through book too, and is found in a list.
+expect_exit 0 book --bare large
+cmp out large
+expect_exit 1 book large --avoid large
+expect_text err 'twins: large, line 1: published at large, line 1'
+
+# A list that can't be read isn't taken for empty.
+mkdir drafts
+expect_exit 2 make --avoid drafts
+expect_text err 'drafts'
+expect_exit 2 book large - <&-
+expect_text err 'standard input'
+
+# Runs can be appended to the list that they avoid.
+: > published
+for _ in 1 2 3; do "$PROGRAM" make --seed 1 --count 50 --bare --avoid published >> published; done
+expect_exit 0 make --seed 1 --count 200 --bare
+mv out all
+expect_exit 0 book --bare - - < all
+cmp out all
+
+# Avoiding 50,000 shapes of 24 squares takes seconds. These have eight rows of three, each indented
+# by up to three spaces, and the published puzzles come last.
+awk 'BEGIN {
+  for (shape = 0; shape < 50000; shape++) {
+    for (row = 0; row < 8; row++) print substr("   ", 1, int(shape / 4 ^ row) % 4) "###"
+    print ""
+  }
+}' > archive
+cat published >> archive
+cp archive archive.before
+(ulimit -t 20; expect_exit 0 make --seed 1 --count 50 --bare --avoid archive)
+cat published out | cmp - all
+(ulimit -t 20; expect_exit 1 book all --avoid archive)
+[ ! -s out ]
+[ "$(grep -c 'published at archive' err)" = 150 ]
+cmp archive archive.before
+
+# However many shapes are unfit, each gets its line.
+(ulimit -t 60; expect_exit 1 book archive --avoid archive)
+[ "$(wc -l < err)" -eq 50150 ]
