@@ -1,7 +1,9 @@
 # Notes
 
 ## Open questions about the spec
-None.
+- **Must a long list add only seconds even if it came from the seed that's given?** It doesn't. The
+  seed's puzzles keep their order, so `make` has to grow all of the listed ones again to reach the
+  next. That takes about 12 seconds for 10,000, and minutes for 40,000. With a new seed it's quick.
 
 ## Rules that must always hold
 1. Each piece of a solution is connected through edges.
@@ -38,7 +40,8 @@ None.
 - A movement and its reverse are one false lead. A movement that is its own reverse forces no
   squares, so its twins are the largest that it allows.
 - A shape of up to 14 squares is always easy, since it's too small to have a false lead.
-- Only `make` and `book` refuse an obvious cut. `solve` and `hint` treat such a shape like any other.
+- Only `make` and `book` refuse an obvious cut. `solve` and `hint` treat such a shape like any
+  other.
 - Pieces that don't touch have a neck, and no straight cut.
 - `make` takes an even size of 8 or more. It finds only three puzzles of 8 squares, and none of 10.
 - `make` counts a gap as a hole even if it's open at a corner.
@@ -51,9 +54,10 @@ None.
 - `make --bare` names a seed that it chose before it prints any shapes. If it can't write the seed,
   it prints none, and exits with 3. No other `make` that succeeds writes to standard error.
 - `--bare` prints a blank line after every shape, even the last.
-- `book` names every unfit shape, in the order read, with the first reason that applies: no solution,
-  several solutions, an obvious cut, published, repeated.
+- `book` names every unfit shape, in the order read, with the first reason that applies: no
+  solution, several solutions, an obvious cut, published, repeated.
 - All lists are read before any shape is judged: the avoided ones first, and then the book's. Only
   the first bad input is reported.
 - `--avoid` takes a file, and not `-`. A second `-` for `book` reads what's left of standard input,
   which is nothing.
+- A byte order mark may begin a list. Anywhere else, it's an unknown symbol.

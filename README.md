@@ -54,6 +54,39 @@ A row is halved if the left half of its squares is all in one piece, and the rig
 the other. Gaps don't count, so `A.AB..B` is halved, but `AAB`, `AAAB`, `ABBA` and `AA` aren't. A
 column is the same, with top and bottom.
 
+## Making a book from chosen shapes
+    $ twins book favorites.txt by-hand.txt --sort > booklet.txt
+
+A list is any number of drawings, with blank lines between them, such as `--bare` prints. One with
+no squares is passed over. `book` reads its lists in order, or standard input for `-` or no file,
+and prints their booklet, with each shape the way up that it was drawn. Sizes and grades may be
+mixed, and holes are allowed. `--sort` puts the fewest guesses first, and ties keep their order.
+`--bare` prints only the shapes, after the same checks.
+
+If any shape is unfit, `book` prints nothing. It names each one on standard error, by the line of
+its first square, with the first of these reasons that applies:
+
+    twins: picks.txt, line 1: no solution
+    twins: picks.txt, line 3: several solutions
+    twins: picks.txt, line 6: obvious cut: neck
+    twins: picks.txt, line 14: published at 2026.txt, line 52
+    twins: picks.txt, line 29: repeats picks.txt, line 22
+
+An obvious cut is `symmetric`, `straight`, `neck` or `halving`, by the first of the four rules that
+applies. Pieces that don't touch have a neck, and no straight cut.
+
+## Never publishing a puzzle twice
+    $ twins make --count 50 --bare --avoid published.txt > picks.txt
+    $ twins book picks.txt --avoid published.txt > booklet.txt && cat picks.txt >> published.txt
+
+`--avoid FILE` names a list of published shapes, and may be given any number of times. `make` leaves
+them out and `book` refuses them, however they're slid, turned or flipped. The list may be empty,
+have repeats or hold shapes that aren't puzzles, but it has to exist. `twins` never writes to it.
+Before you append to a list, see that it ends with a blank line, as `--bare` output does.
+
+A seed gives the same puzzles in the same order, less the listed ones, and the next ones fill the
+count. So to make a run again, you need its lists as they were.
+
 ## Grades
 Once you know the movement that carries one piece onto the other, the squares follow, so the
 movement is what you have to guess. A false lead is a wrong movement whose forced squares still make
@@ -61,12 +94,17 @@ connected twins, of at least 7 squares each, that cover three quarters of the sh
 guesses are its false leads plus one: up to 9 is easy, up to 19 is medium, and more is hard.
 
 ## Exit codes and speed
-It exits with 1 if there's no solution, no single solution to hint at, or too few puzzles to be
-found. It exits with 2 for bad input or options, and with 3 if it can't write its output.
+It exits with 1 if there's no solution, no single solution to hint at, too few puzzles to be found,
+or an unfit shape in a book. It exits with 2 for bad input or options, which includes a list that
+can't be read and a book with no shapes, and with 3 if it can't write its output.
 
 A puzzle of ordinary size takes about a millisecond. Time grows with the square of the size: about
 half a second for 1,000 squares, and a minute for 10,000, most of which is grading. Few
 large shapes are easy or medium, so finding one of 1,000 squares takes about ten seconds.
+
+Avoiding 50,000 shapes of 24 squares adds about a second and 120 MB. But if they came from the seed
+that you give, `make` has to find them all again before it reaches new ones, which takes as long as
+it did the first time: about 12 seconds for 10,000, and minutes for 40,000. So use a new seed.
 
 ## What's proved
 These hold for every shape and seed, whenever the code returns. That it does return is only tested.
@@ -76,6 +114,9 @@ hints, before they're put into words, numbers and pictures.
 **Reading.** A drawing that's accepted gives a square for each `#`, and no others. A shape's squares
 are always in reading order, and its rows and columns count from its own top and left. Shapes with
 a blank line between them are never read as one. That a good drawing is accepted is only tested.
+
+A list that's accepted gives a shape for each drawing that has a square, and no other shapes. That
+it gives each just once, in order and with the right line, is only tested.
 
 **Solving.**
 - Each solution's pieces are connected through edges, match exactly and use every square once.
@@ -91,12 +132,24 @@ a blank line between them are never read as one. That a good drawing is accepted
 proved to be enough:
 - Every puzzle has exactly one solution, is in one part and has no holes.
 - Its cut isn't obvious by any of the four rules above, and no other cut is refused as obvious.
+- No puzzle is the same as another in the run, or as an avoided shape, under any rotation,
+  reflection and shift.
 - Unless `make` gives up, it has as many puzzles as were asked for, each of the right size, and with
   a count of guesses that has the right grade. The count itself, and where each grade begins, are
   only tested.
 
-That `make` finds any puzzles, that it drops no good one, that none is a repeat, and when it gives
-up are only tested.
+That `make` finds any puzzles, that it drops no good one, and when it gives up are only tested.
+
+**Books.**
+- A book that's accepted has a puzzle for each shape that was read, the same way up, and no other.
+  Sorting only changes their order, to the fewest guesses first.
+- Each has exactly one solution and no obvious cut, and isn't the same as another in the book, or as
+  an avoided shape.
+- A book is only refused if some shape in it is unfit, and each that's named really has no solution,
+  several solutions, an obvious cut, or the same shape as an avoided or an earlier one.
+
+That every unfit shape is named, with its first reason and the first place of the same shape, is
+only tested. So is that ties keep their order, and that every list on the command line is read.
 
 **Hints.** They're only given for a shape's one solution, and what they say is true of it. One
 movement of the kind in hint 1 carries piece A onto piece B, and pairs off the squares in hints 2
@@ -109,6 +162,9 @@ Many tests compare the program with a slow model, in src/model.tests, that share
 - **Made puzzles:** their one solution at up to 24 squares, and holes, obvious cuts and repeats at
   up to 100. At 12 and 16 squares, `make` keeps just the shapes that the model does, and with a
   lower limit in place of its 5,000 misses, it gives up at exactly the same try.
+- **Avoided lists.** At 12 and 16 squares, a list takes out just its own puzzles, and `make` gives
+  up at the same try as without it.
+- **Books.** 200 books of small shapes, picked and turned at random, get the model's verdicts.
 - **Obvious cuts.** Grown shapes of 14 to 30 squares get the same verdict all eight ways up, and
   whichever piece is called A.
 - **Guesses and grades,** on puzzles of 16 to 40 squares. The model shares the definition above, so
@@ -116,5 +172,5 @@ Many tests compare the program with a slow model, in src/model.tests, that share
 - **What's printed.** Verdicts, instructions, hints of every kind and the walls of pictures are read
   back and checked. Options, messages and exit codes are tested by example.
 - **Seeds.** Each kind of `make` run is made again from its options and what it printed.
-- **Time and memory.** The time to make a large puzzle of each grade, and the memory to solve a
-  long, thin shape, have to stay under a limit.
+- **Time and memory.** The time to make a large puzzle of each grade or to avoid 50,000 shapes, and
+  the memory to solve a long, thin shape, have to stay under a limit.
