@@ -1,9 +1,9 @@
 # Notes
 
 ## Open questions about the spec
-- **Must a long list add only seconds even if it came from the seed that's given?** It doesn't. The
-  seed's puzzles keep their order, so `make` has to grow all of the listed ones again to reach the
-  next. That takes about 12 seconds for 10,000, and minutes for 40,000. With a new seed it's quick.
+- **What should a size that's given twice bring, as in `--squares 16,24,16`?** The ticket says that
+  each size brings what it gives alone, but that would print the same puzzles twice, against rule
+  11. So the second 16 brings the seed's next puzzles of 16 squares. It could be refused instead.
 
 ## Rules that must always hold
 1. Each piece of a solution is connected through edges.
@@ -26,6 +26,9 @@
     twice, however it's slid, turned or flipped.
 12. A `book` that succeeds has every shape that it was given, and no other.
 13. A list that can't be read is never taken for empty, and no list is ever written to.
+14. A `make` that succeeds has the full count for every size given, in that order.
+15. With one size, or none, `make` answers exactly as it did before it took several, even in its
+    messages. Only `--help` differs.
 
 ## Other rules
 - A guess is what README.md says it is, under Grades, and a piece may be flipped over.
@@ -43,10 +46,14 @@
 - Only `make` and `book` refuse an obvious cut. `solve` and `hint` treat such a shape like any
   other.
 - Pieces that don't touch have a neck, and no straight cut.
-- `make` takes an even size of 8 or more. It finds only three puzzles of 8 squares, and none of 10.
+- `make` takes even sizes of 8 or more. It finds only three puzzles of 8 squares, and none of 10.
+- A size that's given again is made as if its earlier puzzles were in an avoided list. If it falls
+  short, the message doesn't count those.
+- A bad or empty size among several gets the message that it would get alone.
+- If `--squares` itself is given twice, the last one is used.
 - `make` counts a gap as a hole even if it's open at a corner.
-- `make` gives up after 5,000 tries in a row that bring no new puzzle, even if a few remain. It
-  never prints a short booklet.
+- `make` gives up after 5,000 tries in a row that bring no new puzzle, even if a few remain. The
+  count starts again for each size. It never prints a short booklet.
 - A shape that's refused as obvious counts toward giving up, whichever of the four rules refuses it.
 - Toward giving up, a puzzle that's left out only for being listed counts as found, the first time
   that it comes up. A listed shape that isn't a puzzle, or has the wrong grade, is a miss.
