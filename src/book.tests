@@ -30,7 +30,7 @@ fn first_same(places: [Place], entries: [Entry]) -> Text? {
 
 // Puzzles, grown shapes that may not be, and some that are drawn by hand.
 fn stock(edit rng: random.Rng) -> List<Shape> {
-  var shapes = maker.make(1, 12, none, 16).map(puzzle => puzzle.shape)
+  var shapes = maker.make(1, [12], none, 16).map(puzzle => puzzle.shape)
   while shapes.size < 32 { shapes.push(grower.grow_shape(edit rng, 12) else continue) }
   drawn = [
     "###",
@@ -94,7 +94,7 @@ test "a book is accepted or refused just as the model says, whichever way up its
 }
 
 test "sorting puts the fewest guesses first, and ties keep their order" {
-  given = maker.make(1, 24, none, 100) + maker.make(1, 12, none, 10)
+  given = maker.make(1, [24], none, 100) + maker.make(1, [12], none, 10)
   var puzzles = copy given, expected = List<Text>()
   sort(edit puzzles)
   for guesses in Set.of(given.map(puzzle => puzzle.guesses)).keys().sorted() {

@@ -32,14 +32,14 @@ test "turning or flipping a puzzle doesn't change its grade" (seed: Int, turn: T
 // At 16 and 18 squares the limit is the 7 squares, at 24, 32 and 40 twins can cover exactly three
 // quarters, and at the other sizes they can't.
 test "a real puzzle has as many guesses as the model counts" {
-  for puzzle in maker.make(1, each(16, 18, 22, 24, 26, 30, 32, 40), none, 4) {
+  for puzzle in maker.make(1, [each(16, 18, 22, 24, 26, 30, 32, 40)], none, 4) {
     expect puzzle.guesses == model.guesses(model.places_in(puzzle.shape.drawing()))
   }
 }
 
 test "a puzzle of each grade has that grade by the model's count" {
   (grade, least, most) = each((Grade.easy, 1, 9), (Grade.medium, 10, 19), (Grade.hard, 20, 999))
-  for puzzle in maker.make(2, 24, grade, 4) {
+  for puzzle in maker.make(2, [24], grade, 4) {
     expect least <= model.guesses(model.places_in(puzzle.shape.drawing())) <= most
   }
 }

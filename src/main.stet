@@ -114,7 +114,13 @@ fn name_seed(seed: Int) {
 fn make(options: MakeOptions) -> u8 {
   avoided = options.avoid.flat_map(file => read_list(file).map(entry => entry.shape))
   seed = options.seed else Random.below(1_000_000_000)
-  puzzles = maker.make(seed, options.squares, options.grade, options.count, avoided) catch gave_up {
+  puzzles = maker.make(
+    seed,
+    [options.squares],
+    options.grade,
+    options.count,
+    avoided,
+  ) catch gave_up {
     progress =
       "found {gave_up.made} of {options.count.with_noun("puzzle", "puzzles")} with seed {seed}"
     fail no_answer(

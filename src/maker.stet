@@ -97,13 +97,14 @@ pub spec fn are_unlisted(puzzles: [Puzzle], avoided: [Shape]) -> Bool {
 // tries in a row have given nothing new.
 pub const patience = 5000
 
-pub data GaveUp { made: Int }
+// The first size that fell short, and how many puzzles it had.
+pub data GaveUp { size: Int, made: Int }
 
-// Returns `count` puzzles, none of which is another one or an avoided shape, even turned or
-// flipped. With no grade, any will do.
+// Returns `count` puzzles for each size in turn, none of which is another one or an avoided shape,
+// even turned or flipped. With no grade, any will do.
 pub fn make(
   seed: Int,
-  size: SquareCount,
+  sizes: [SquareCount],
   grade: Grade?,
   count: Int,
   avoided: [Shape] = [],
@@ -111,8 +112,8 @@ pub fn make(
 ) -> List<Puzzle> {
   // They're what was asked for.
   claim if succeeds {
-    result.size == max(count, 0) and every puzzle in result {
-      puzzle.shape.squares.size == size
+    result.size == sizes.size * max(count, 0) and every at, puzzle in result {
+      puzzle.shape.squares.size == sizes[at / count]
         and puzzle.guesses == grading.count_guesses(puzzle.shape)
         and (grade is none or grade == grading.grade_for(puzzle.guesses))
     }
@@ -126,14 +127,34 @@ pub fn make(
 
   claim if succeeds { has_no_repeats(result) and are_unlisted(result, avoided) }
 
-  listed = Catalog.of(avoided)
+  var listed = Catalog.of(avoided), puzzles = List<Puzzle>()
+  for size in sizes {
+    found = search(seed, size, grade, count, listed, max_misses)
+
+    // Each search starts from the seed, so a size that's given again would find the same puzzles.
+    for puzzle in found { listed.add(puzzle.shape) }
+    puzzles.append(found)
+  }
+
+  puzzles
+}
+
+// Returns the seed's first `count` puzzles of one size that aren't listed.
+fn search(
+  seed: Int,
+  size: SquareCount,
+  grade: Grade?,
+  count: Int,
+  listed: Catalog,
+  max_misses: Int,
+) -> List<Puzzle> {
   var rng = random.new(seed), puzzles = List<Puzzle>(), tried = Catalog(), misses = 0
   while puzzles.size < count {
     invariant every puzzle in puzzles {
       any known in tried.shapes { identical(known, puzzle.shape) }
     }
 
-    if misses == max_misses { fail GaveUp { made: puzzles.size } }
+    if misses == max_misses { fail GaveUp { size, made: puzzles.size } }
     misses += 1
 
     shape = grower.grow_shape(edit rng, size) else continue

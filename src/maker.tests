@@ -8,7 +8,7 @@ fn piece_of(puzzle: Puzzle) -> List<Place> {
 test "by the model, each puzzle is new and has one solution, which isn't obvious" {
   size = each(12, 14, 16)
   var earlier = List<List<Place>>()
-  for puzzle in make(each(1, 2), size, none, 25) {
+  for puzzle in make(each(1, 2), [size], none, 25) {
     places = model.places_in(puzzle.shape.drawing())
     first = piece_of(puzzle)
     expect places.size == size and model.is_in_one_piece(places)
@@ -33,7 +33,7 @@ test "by the model, each puzzle is new and has one solution, which isn't obvious
 
 test "by the model, a puzzle of ordinary size is solid and new, and its cut isn't obvious" {
   (size, count) = each((18, 60), (24, 100), (30, 60), (50, 20), (100, 4))
-  puzzles = make(3, size, none, count)
+  puzzles = make(3, [size], none, count)
   expect puzzles.size == count
 
   var earlier = Set<List<Place>>()
@@ -49,7 +49,7 @@ test "by the model, a puzzle of ordinary size is solid and new, and its cut isn'
 }
 
 test "by the model, a puzzle of the default size has one solution" {
-  for puzzle in make(4, 24, each(Grade.all), 5) {
+  for puzzle in make(4, [24], each(Grade.all), 5) {
     places = model.places_in(puzzle.shape.drawing())
     expect model.solutions_by_growing(places) == [piece_of(puzzle)]
   }
@@ -57,27 +57,27 @@ test "by the model, a puzzle of the default size has one solution" {
 
 test "each grade can be asked for" {
   grade = each(Grade.all)
-  puzzles = make(1, each(20, 24, 40), grade, 3)
+  puzzles = make(1, [each(20, 24, 40)], grade, 3)
   expect puzzles.size == 3
   expect puzzles.all(puzzle => grading.grade_for(grading.count_guesses(puzzle.shape)) == grade)
 }
 
 test "asking for a grade drops the puzzles of other grades, and no others" {
   (size, grade) = (each(24, 36), each(Grade.all))
-  expected = make(1, size, none, 100).filter(puzzle => grading.grade_for(puzzle.guesses) == grade)
+  expected = make(1, [size], none, 100).filter(puzzle => grading.grade_for(puzzle.guesses) == grade)
   expect not expected.is_empty()
-  expect make(1, size, grade, expected.size).map(puzzle => puzzle.shape.drawing())
+  expect make(1, [size], grade, expected.size).map(puzzle => puzzle.shape.drawing())
     == expected.map(puzzle => puzzle.shape.drawing())
 }
 
 test "a seed repeats its puzzles, and another seed doesn't" {
-  drawings = [7, 7, 8].map(seed => make(seed, 24, none, 2).map(puzzle => puzzle.shape.drawing()))
+  drawings = [7, 7, 8].map(seed => make(seed, [24], none, 2).map(puzzle => puzzle.shape.drawing()))
   expect drawings[0] == drawings[1] and drawings[0] != drawings[2]
 }
 
 test "a request that can't be met gives up" {
-  expect make(1, 8, :hard, 1) fails GaveUp { made: 0 }
-  expect make(1, 8, none, 1000) fails GaveUp { .. }
+  expect make(1, [8], :hard, 1) fails GaveUp { size: 8, made: 0 }
+  expect make(1, [8], none, 1000) fails GaveUp { .. }
 }
 
 // Goes through the shapes that a seed grows, and returns each one that the model takes for a new
@@ -105,12 +105,12 @@ test "every good shape is kept, and only misses in a row end the search" {
   waits = expected.map(((_, tries)) => tries)
   longest = waits.max() else panic("it found some")
   expect waits.sum() > longest
-  expect make(seed, size, none, 20, max_misses: longest).map(puzzle => puzzle.shape.drawing())
+  expect make(seed, [size], none, 20, max_misses: longest).map(puzzle => puzzle.shape.drawing())
     == expected.map(((drawing, _)) => drawing)
 
   // With one try too few for some puzzle, it stops at the first that takes so long.
   for wait in Set.of(waits) {
-    made = make(seed, size, none, 20, max_misses: wait - 1).size catch gave_up { gave_up.made }
+    made = make(seed, [size], none, 20, max_misses: wait - 1).size catch gave_up { gave_up.made }
     expect made == waits.find_where(tries => tries >= wait)
   }
 }
@@ -134,37 +134,64 @@ test "a list takes out just its puzzles, and the search ends at the same try as 
   }
 
   longest = waits.max() else panic("it found some")
-  expect make(seed, size, none, kept.size, avoided, longest).map(puzzle => puzzle.shape.drawing())
+  expect make(seed, [size], none, kept.size, avoided, longest).map(puzzle => puzzle.shape.drawing())
     == kept
 
   for wait in Set.of(waits) {
     reached = waits.find_where(tries => tries >= wait) else panic("it's one of them")
-    made = make(seed, size, none, kept.size, avoided, wait - 1).size catch gave_up { gave_up.made }
+    made = make(seed, [size], none, kept.size, avoided, wait - 1).size catch gave_up {
+      gave_up.made
+    }
+
     expect made == unlisted.count(number => number < reached)
   }
 }
 
 test "a listed puzzle of another grade is still a miss" {
-  others = make(1, 20, none, 100)
+  others = make(1, [20], none, 100)
     .map(puzzle => puzzle.shape)
     .filter(shape => grading.grade_for(grading.count_guesses(shape)) != :hard)
   for max_misses in [20, 50, 100, 200] {
-    without = make(1, 20, :hard, 5, [], max_misses).size catch gave_up { gave_up.made }
+    without = make(1, [20], :hard, 5, [], max_misses).size catch gave_up { gave_up.made }
     expect without
-      == (make(1, 20, :hard, 5, others, max_misses).size catch gave_up { gave_up.made })
+      == (make(1, [20], :hard, 5, others, max_misses).size catch gave_up { gave_up.made })
   }
 }
 
 test "a search may take over 5,000 tries in all" {
   expected = puzzles_by_model(7, 12, 28)
   expect expected.sum(((_, tries)) => tries) > 5000
-  expect make(7, 12, none, 28).map(puzzle => puzzle.shape.drawing())
+  expect make(7, [12], none, 28).map(puzzle => puzzle.shape.drawing())
     == expected.map(((drawing, _)) => drawing)
 }
 
 test "giving up says how many were found: three of 8 squares, and none of 10" {
-  expect make(1, 8, none, 4) fails GaveUp { made: 3 }
-  expect make(1, 10, none, 1) fails GaveUp { made: 0 }
+  expect make(1, [8], none, 4) fails GaveUp { size: 8, made: 3 }
+  expect make(1, [10], none, 1) fails GaveUp { size: 10, made: 0 }
+}
+
+fn drawings_of(puzzles: [Puzzle]) -> List<Text> { puzzles.map(puzzle => puzzle.shape.drawing()) }
+
+test "each size brings the puzzles that it gives alone, in the order given" {
+  sizes: List<SquareCount> = each([20, 24, 30], [30, 20, 24], [24, 22])
+  (seed, count) = each((7, 1), (-5, 3))
+  grade: Grade? = each(none, :medium)
+  avoided = make(seed, [24], grade, each(0, 2)).map(puzzle => puzzle.shape.turned(:clockwise))
+  expect drawings_of(make(seed, sizes, grade, count, avoided))
+    == sizes.flat_map(size => drawings_of(make(seed, [size], grade, count, avoided)))
+}
+
+test "by the model, a size that's given again carries on with the seed's next puzzles" {
+  seed = each(1, 2)
+  small = puzzles_by_model(seed, 12, 9).map(((drawing, _)) => drawing)
+  large = puzzles_by_model(seed, 16, 3).map(((drawing, _)) => drawing)
+  expect drawings_of(make(seed, [12, 12, 16, 12], none, 3)) == small[..6] + large + small[6..]
+}
+
+test "giving up is about the first size that falls short, and counts only its puzzles" {
+  expect make(1, [16, 8, 10], none, 4) fails GaveUp { size: 8, made: 3 }
+  expect make(1, [10, 8, 16], none, 4) fails GaveUp { size: 10, made: 0 }
+  expect make(1, [8, 16, 8], none, 2) fails GaveUp { size: 8, made: 1 }
 }
 
 test "a shape with several cuts, or an obvious one, isn't a puzzle" {
