@@ -9,6 +9,7 @@ import ./maker
 import ./report
 import ./shape { Shape }
 import ./shape_list { Entry }
+import ./size_list { Numbers, SizeList }
 import ./solver
 
 // Makes and solves puzzles in which a shape is cut into two identical, connected pieces.
@@ -20,12 +21,13 @@ type Command =
   | hint(file: cli.FileOrDash?, HintOptions)  // give hints for it, without the solution
 
 data MakeOptions {
-  squares: maker.SquareCount = 24,  // the size of each shape
-  count: PuzzleCount = 1,           // how many puzzles to make
-  grade: Grade?,                    // keep only the puzzles of this grade
-  seed: Int?,                       // make the same puzzles again
-  bare: Bool,                       // print only the shapes, as solve and hint read them
-  avoid: List<cli.File>,            // leave out the shapes that are listed in this file
+  // the size of each shape, or several with commas, as in 16,24,30 (24 by default)
+  squares: SizeList = Numbers { values: [24] },
+  count: PuzzleCount = 1,  // how many puzzles to make of each size
+  grade: Grade?,           // keep only the puzzles of this grade
+  seed: Int?,              // make the same puzzles again
+  bare: Bool,              // print only the shapes, as solve and hint read them
+  avoid: List<cli.File>,   // leave out the shapes that are listed in this file
 }
 
 type PuzzleCount = Int where it >= 1
@@ -114,15 +116,11 @@ fn name_seed(seed: Int) {
 fn make(options: MakeOptions) -> u8 {
   avoided = options.avoid.flat_map(file => read_list(file).map(entry => entry.shape))
   seed = options.seed else Random.below(1_000_000_000)
-  puzzles = maker.make(
-    seed,
-    [options.squares],
-    options.grade,
-    options.count,
-    avoided,
-  ) catch gave_up {
-    progress =
-      "found {gave_up.made} of {options.count.with_noun("puzzle", "puzzles")} with seed {seed}"
+  sizes = size_list.sizes(options.squares)
+  puzzles = maker.make(seed, sizes, options.grade, options.count, avoided) catch gave_up {
+    wanted = options.count.with_noun("puzzle", "puzzles")
+    of_size = if sizes.size > 1 { " of {gave_up.size} squares" } else { "" }
+    progress = "found {gave_up.made} of {wanted}{of_size} with seed {seed}"
     fail no_answer(
       "{progress}, then none in {maker.patience} tries: try another size, grade or count"
     )

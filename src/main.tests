@@ -197,6 +197,7 @@ test "any run of make can be made again from its options and what it printed" wi
   (kind, count, exit_code) = each(
     ("", 1, 0),
     ("--squares 30 --grade hard", 3, 0),
+    ("--squares 24,16,24", 2, 0),
     ("--squares 8", 4, 1),
     ("--squares 10", 1, 1),
   )
@@ -324,6 +325,8 @@ test "make refuses what it can't do" with scenarios {
   with_tool(() => {
     expect run_command("make --squares {each(6, 25, -8)}")
       == refusal(2, "--squares: must be an even number, at least 8 (see --help)")
+    expect run_command("make --squares")
+      == refusal(2, "--squares needs a value after it: N (see --help)")
     expect run_command("make --count 0") == refusal(2, "--count must be at least 1 (see --help)")
     expect run_command("make --squares 8 --grade hard --seed 2") == refusal(
       1,
@@ -450,6 +453,306 @@ test "make stops at a list that it can't read, before it names a seed" with scen
   })
 }
 
+test "several sizes make one booklet, which is numbered straight through" with scenarios {
+  expected = """
+    PUZZLES (seed 7)
+    Cut each shape into two connected pieces that match. A piece may be turned or flipped.
+
+    Puzzle 1: unique, easy, 1 guess
+    ┌───┐
+    │ · │
+    │   └───────┐   ┌───┐
+    │ ·   ·   · │   │ · │
+    │           └───┘   │
+    │ ·   ·   ·   ·   · │
+    │       ┌───────────┘
+    │ ·   · │
+    └───────┘
+
+    Puzzle 2: unique, easy, 1 guess
+        ┌───────┐
+        │ ·   · │
+    ┌───┘       │
+    │ ·   ·   · │
+    └───┐       └───────┐
+        │ ·   ·   ·   · │
+        │           ┌───┘
+        │ ·   ·   · │
+        └───────────┘
+
+    Puzzle 3: unique, easy, 3 guesses
+            ┌───────────┐
+            │ ·   ·   · │
+    ┌───────┘           └───┐
+    │ ·   ·   ·   ·   ·   · │
+    └───────────┐           └───┐
+                │ ·   ·   ·   · │
+                └───┐       ┌───┘
+                    │ ·   · │
+                    └───┐   │
+                        │ · │
+                        └───┘
+
+    Puzzle 4: unique, easy, 2 guesses
+    ┌───────┐
+    │ ·   · │
+    └───┐   │
+        │ · │
+    ┌───┘   └───────┐
+    │ ·   ·   ·   · │
+    │               └───┐
+    │ ·   ·   ·   ·   · │
+    └───────┐   ┌───────┘
+            │ · │
+            │   └───┐
+            │ ·   · │
+            └───┐   │
+                │ · │
+                └───┘
+
+    HINTS
+
+    Puzzle 1
+    Hint 1: One piece is a quarter turn from the other.
+    Hint 2: The square at row 1, column 1 matches the one at row 3, column 2.
+    Hint 3: Each piece begins like this.
+    ┌───┐
+    │ A*│
+    │   └───────┐   ┌───┐
+    │ A   ·   · │   │ · │
+    │           └───┘   │
+    │ ·   B*  B   ·   · │
+    │       ┌───────────┘
+    │ ·   · │
+    └───────┘
+
+    Puzzle 2
+    Hint 1: One piece slides onto the other, without turning.
+    Hint 2: The square at row 1, column 2 matches the one at row 2, column 1.
+    Hint 3: Each piece begins like this.
+        ┌───────┐
+        │ A*  A │
+    ┌───┘       │
+    │ B*  B   · │
+    └───┐       └───────┐
+        │ ·   ·   ·   · │
+        │           ┌───┘
+        │ ·   ·   · │
+        └───────────┘
+
+    Puzzle 3
+    Hint 1: The pieces are mirror images, flipped over a diagonal.
+    Hint 2: The square at row 1, column 3 matches the one at row 3, column 7.
+    Hint 3: Each piece begins like this.
+            ┌───────────┐
+            │ A*  ·   · │
+    ┌───────┘           └───┐
+    │ ·   A   A   ·   ·   · │
+    └───────────┐           └───┐
+                │ ·   ·   B   B*│
+                └───┐       ┌───┘
+                    │ ·   B │
+                    └───┐   │
+                        │ · │
+                        └───┘
+
+    Puzzle 4
+    Hint 1: The pieces are mirror images, flipped over a diagonal.
+    Hint 2: The square at row 1, column 1 matches the one at row 3, column 1.
+    Hint 3: Each piece begins like this.
+    ┌───────┐
+    │ A*  A │
+    └───┐   │
+        │ A │
+    ┌───┘   └───────┐
+    │ B*  ·   ·   · │
+    │               └───┐
+    │ B   B   ·   ·   · │
+    └───────┐   ┌───────┘
+            │ · │
+            │   └───┐
+            │ ·   · │
+            └───┐   │
+                │ · │
+                └───┘
+
+    SOLUTIONS
+
+    Puzzle 1
+    ┌───┐
+    │ A*│
+    │   └───┬───┐   ┌───┐
+    │ A   A │ B │   │ B │
+    │   ┌───┘   └───┘   │
+    │ A │ B*  B   B   B │
+    │   └───┬───────────┘
+    │ A   A │
+    └───────┘
+    Give A a quarter turn counterclockwise, and slide it so that A* lands on B*.
+
+    Puzzle 2
+        ┌───────┐
+        │ A*  A │
+    ┌───┴───┐   │
+    │ B*  B │ A │
+    └───┐   │   └───────┐
+        │ B │ A   A   A │
+        │   └───────┬───┘
+        │ B   B   B │
+        └───────────┘
+    Slide A so that A* lands on B*.
+
+    Puzzle 3
+            ┌───┬───────┐
+            │ A*│ B   B │
+    ┌───────┘   └───┐   └───┐
+    │ A   A   A   A │ B   B │
+    └───────────┐   └───┐   └───┐
+                │ A   A │ B   B*│
+                └───┐   │   ┌───┘
+                    │ A │ B │
+                    └───┤   │
+                        │ B │
+                        └───┘
+    Flip A over the / diagonal, and slide it so that A* lands on B*.
+
+    Puzzle 4
+    ┌───────┐
+    │ A*  A │
+    └───┐   │
+        │ A │
+    ┌───┤   └───────┐
+    │ B*│ A   A   A │
+    │   └───────┐   └───┐
+    │ B   B   B │ A   A │
+    └───────┐   ├───────┘
+            │ B │
+            │   └───┐
+            │ B   B │
+            └───┐   │
+                │ B │
+                └───┘
+    Flip A over the \\ diagonal, and slide it so that A* lands on B*.
+    """
+  with_tool(() => {
+    expect run_command("make --squares 12,16 --count 2 --seed 7") == lines(expected)
+  })
+}
+
+test "the sizes come in the order given" with scenarios {
+  expected = bare([
+    "....##.. #######. ######## .####### ####..##",
+    ".###### ####### ####### #####.. ###.... #...... #......",
+    "..##. ####. .#### .#### ..##.",
+    "..#.. .##.. .#### ####. .###. .##..",
+    ".###### ####### #..#### .....## .....## ....##.",
+    ".#####.. #######. ######## .###.... ..#.....",
+  ])
+
+  with_tool(() => {
+    expect run_command("make --squares 30,16,24 --count 2 --seed 5 --bare") == expected
+  })
+}
+
+test "the grade and the lists apply to every size" with scenarios {
+  graded = bare([
+    "..#### ###### ..#### ..#### ..##..",
+    "#....... #..#.... #######. ######.. ######.. ########",
+  ])
+
+  unlisted = bare([
+    "..#####. ######## ...###..",
+    ".### .### .### .### ####",
+    ".....##. .....#.. ..#####. ..###### ######.. #.##.... ...#....",
+    "....#... ....#.#. ....###. .####### ######## ..###...",
+  ])
+
+  with_tool(() => {
+    expect run_command("make --squares 20,30 --grade medium --seed 11 --bare") == graded
+    write_file("old.txt", list_of([
+      "###... ###... ###### ###### ######",
+      "..##. ##### ##### .####",
+    ]))
+    expect run_command("make --squares 16,24 --count 2 --seed 9 --bare --avoid old.txt") == unlisted
+  })
+}
+
+test "one chosen seed makes every size, and is named once" with scenarios {
+  with_tool(() => {
+    run = run_command("make --squares 16,24,30 --count 2 --bare")
+    seed = number_after("seed ", run.stderr)
+    alone = [16, 24, 30].map(
+      size => run_command("make --squares {size} --count 2 --seed {seed} --bare").stdout
+    )
+    expect run == CommandResult { stdout: alone.join(""), stderr: "twins: seed {seed}\n" }
+    expect run_command("make --squares 16,24,30").stdout.count("seed") == 1
+  })
+}
+
+test "a size that's given twice has its full count, and book finds no repeat" with scenarios {
+  with_tool(() => {
+    twice = run_command("make --squares 16,16 --count 3 --seed 7 --bare")
+    expect twice == run_command("make --squares 16 --count 6 --seed 7 --bare")
+    expect run_command("book --bare", input: twice.stdout) == twice
+  })
+}
+
+test "with several sizes, giving up names the first that falls short" with scenarios {
+  (options, progress) = each(
+    ("--squares 24,12,8 --count 30", "28 of 30 puzzles of 12 squares"),
+    ("--squares 16,10 --bare", "0 of 1 puzzle of 10 squares"),
+    ("--squares 12,12 --count 20", "8 of 20 puzzles of 12 squares"),
+  )
+
+  with_tool(() => {
+    expect run_command("make {options} --seed 4") == refusal(
+      1,
+      "found {progress} with seed 4, then none in 5000 tries: try another size, grade or count",
+    )
+  })
+}
+
+test "a run of several sizes that gives up names the seed that it chose" with scenarios {
+  request = "make --squares 16,8 --count 4 {each("", "--bare")}"
+  with_tool(() => {
+    first = run_command(request)
+    expect first.exit_code == 1 and first.stdout.is_empty() and first.stderr.count("seed") == 1
+    expect run_command("{request} --seed {number_after("seed ", first.stderr)}") == first
+  })
+}
+
+test "a bad or empty size gets the same message, alone or among others" with scenarios {
+  (size, message) = each(
+    ("15", "--squares: must be an even number, at least 8"),
+    ("6", "--squares: must be an even number, at least 8"),
+    ("-8", "--squares: must be an even number, at least 8"),
+    ("", "--squares has to be an integer"),
+    (" 24", "--squares has to be an integer"),
+    ("24.0", "--squares has to be an integer"),
+    ("-+24", "--squares has to be an integer"),
+    ("9223372036854775808", "--squares is out of range"),
+  )
+
+  // If 10 were tried before the bad size was seen, make would give up and exit with 1.
+  sizes = each(size, "16,{size}", "16,24,{size}", "{size},16", "10,{size},16")
+  with_tool(() => {
+    expect run_command("make '--squares={sizes}' --seed 1") == refusal(2, "{message} (see --help)")
+  })
+}
+
+test "a size may have a plus or zeros before it, and the last --squares is used" with scenarios {
+  with_tool(() => {
+    expect run_command("make --seed 1 --squares {each("+16", "016", "24,30 --squares 16")}")
+      == run_command("make --seed 1 --squares 16")
+  })
+}
+
+test "the help shows how to give several sizes" with scenarios {
+  with_tool(() => {
+    expect run_command("make --help").stdout.contains("commas, as in 16,24,30 (24 by default)\n")
+  })
+}
+
 test "book prints a booklet of the shapes as they were drawn, even with a hole" with scenarios {
   picks = "\n...#...\n######.\n#######\n.###.##\n####...\n..#....\n  \n\n"
     + "....\n  ##\n   ###\n  ## #\n  #####\n   ####\n   ####\n     #\n"
@@ -573,7 +876,7 @@ test "book prints a booklet of the shapes as they were drawn, even with a hole" 
 }
 
 test "the book of make's shapes is make's booklet, without the seed" with scenarios {
-  request = "make --seed 3 --count 6 --squares {each(12, 24, 40)}"
+  request = "make --seed 3 --count 6 --squares {each("12", "24", "40", "24,12,24")}"
   with_tool(() => {
     expect run_command("book", input: run_command("{request} --bare").stdout)
       == CommandResult { stdout: run_command(request).stdout.replace(" (seed 3)", "") }

@@ -12,7 +12,7 @@ import ./shape { Shape }
 import ./solver
 
 // Every cut of a smaller shape is obvious.
-pub type SquareCount = Int where it >= 8 and it % 2 == 0, "must be an even number, at least 8"
+pub type SquareCount = Int where it >= 8 and it % 2 == 0
 
 pub type Puzzle { pub readonly shape: Shape, pub readonly cut: Cut, pub readonly guesses: Int }
   claim solver.is_only_solution(@shape, @cut)
