@@ -93,6 +93,14 @@ pub spec fn are_unlisted(puzzles: [Puzzle], avoided: [Shape]) -> Bool {
   }
 }
 
+spec fn Puzzle.is_as_asked(self, size: Int, grade: Grade?) -> Bool {
+  @shape.squares.size == size
+    and @guesses == grading.count_guesses(@shape)
+    and (grade is none or grade == grading.grade_for(@guesses))
+    and grower.is_in_one_part(@shape)
+    and grower.has_no_holes(@shape)
+}
+
 // Some requests can't be met, such as a hard puzzle of 8 squares. The search ends after this many
 // tries in a row have given nothing new.
 pub const patience = 5000
@@ -128,11 +136,22 @@ pub fn make(
   claim if succeeds { has_no_repeats(result) and are_unlisted(result, avoided) }
 
   var listed = Catalog.of(avoided), puzzles = List<Puzzle>()
-  for size in sizes {
+  for done, size in sizes {
+    invariant puzzles.size == done * max(count, 0)
+    invariant every at, puzzle in puzzles { puzzle.is_as_asked(sizes[at / count], grade) }
+    invariant identical(listed.shapes, avoided + puzzles.map(puzzle => puzzle.shape))
+    invariant has_no_repeats(puzzles) and are_unlisted(puzzles, avoided)
+
     found = search(seed, size, grade, count, listed, max_misses)
 
     // Each search starts from the seed, so a size that's given again would find the same puzzles.
-    for puzzle in found { listed.add(puzzle.shape) }
+    spec earlier = listed.shapes
+    for at, puzzle in found {
+      invariant identical(listed.shapes, earlier + found[..at].map(each => each.shape))
+
+      listed.add(puzzle.shape)
+    }
+
     puzzles.append(found)
   }
 
@@ -148,6 +167,14 @@ fn search(
   listed: Catalog,
   max_misses: Int,
 ) -> List<Puzzle> {
+  claim if succeeds {
+    result.size == max(count, 0) and every puzzle in result { puzzle.is_as_asked(size, grade) }
+  }
+
+  claim if succeeds {
+    has_no_repeats(result) and are_unlisted(result, listed.shapes)
+  }
+
   var rng = random.new(seed), puzzles = List<Puzzle>(), tried = Catalog(), misses = 0
   while puzzles.size < count {
     invariant every puzzle in puzzles {
