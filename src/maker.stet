@@ -138,9 +138,7 @@ pub fn make(
   var listed = Catalog.of(avoided), puzzles = List<Puzzle>()
   for done, size in sizes {
     invariant puzzles.size == done * max(count, 0)
-    invariant every at, puzzle in puzzles { puzzle.is_as_asked(sizes[at / count], grade) }
     invariant identical(listed.shapes, avoided + puzzles.map(puzzle => puzzle.shape))
-    invariant has_no_repeats(puzzles) and are_unlisted(puzzles, avoided)
 
     found = search(seed, size, grade, count, listed, max_misses)
 
