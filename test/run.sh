@@ -121,3 +121,14 @@ cmp archive archive.before
 # However many shapes are unfit, each gets its line.
 (ulimit -t 60; expect_exit 1 book archive --avoid archive)
 [ "$(wc -l < err)" -eq 50150 ]
+
+# A booklet of fifty sizes has what each gives alone, and the long list still takes seconds.
+sizes=$(seq 16 2 114)
+for size in $sizes; do
+  "$PROGRAM" make --squares "$size" --count 4 --seed 1 --bare --avoid published
+done > alone
+(
+  ulimit -t 20
+  expect_exit 0 make --squares "$(echo $sizes | tr ' ' ,)" --count 4 --seed 1 --bare --avoid archive
+)
+cmp out alone
