@@ -35,14 +35,22 @@ draws a third of each piece.
 
 ## Making puzzles
     $ twins make --count 12 --squares 30 --grade hard --seed 7 > booklet.txt
+    $ twins make --squares 16,24,30 --count 4 --seed 7 > growing.txt
     $ twins make --bare | twins solve
 
 A booklet has the puzzles, then their hints, then their solutions, and names the seed that makes it
 again. `--bare` prints only the shapes, with a blank line after each, and if it chose the seed, it
 writes `twins: seed N` to standard error. The default is one puzzle of 24 squares, of any grade.
 
+`--squares` takes one size or several, with commas between them and no spaces. Each is an even
+number, at least 8. They make one booklet, in the order given, and `--count` is the number for each,
+so growing.txt has twelve puzzles. Each size brings the puzzles that it gives alone, with the same
+seed, grade, count and lists. But a size that's given again, as in `16,24,16`, brings the seed's
+next puzzles of that size, so that none is printed twice.
+
 If `make` can't find enough puzzles, it prints none. It says how many it found, and with which seed,
-so the same options with that `--seed` and that `--count` print them.
+so the same options with that `--seed` and that `--count` print them. With several sizes, it names
+the first that falls short and counts only its puzzles, so a later one may need a lower count.
 
 Each puzzle has one solution, no holes and no obvious cut. A cut is obvious if:
 - the shape is symmetric,
@@ -105,6 +113,7 @@ large shapes are easy or medium, so finding one of 1,000 squares takes about ten
 Avoiding 50,000 shapes of 24 squares adds about a second and 120 MB. But if they came from the seed
 that you give, `make` has to find them all again before it reaches new ones, which takes as long as
 it did the first time: about 12 seconds for 10,000, and minutes for 40,000. So use a new seed.
+A size that's given again has to find its earlier puzzles again in the same way.
 
 ## What's proved
 These hold for every shape and seed, whenever the code returns. That it does return is only tested.
@@ -134,11 +143,12 @@ proved to be enough:
 - Its cut isn't obvious by any of the four rules above, and no other cut is refused as obvious.
 - No puzzle is the same as another in the run, or as an avoided shape, under any rotation,
   reflection and shift.
-- Unless `make` gives up, it has as many puzzles as were asked for, each of the right size, and with
-  a count of guesses that has the right grade. The count itself, and where each grade begins, are
-  only tested.
+- Unless `make` gives up, it has as many puzzles as were asked for of every size, in the order
+  given, each with a count of guesses that has the right grade. The count of guesses itself, and
+  where each grade begins, are only tested.
 
-That `make` finds any puzzles, that it drops no good one, and when it gives up are only tested.
+That `make` finds any puzzles, that it drops no good one, that each size brings what it gives alone,
+and when and at which size it gives up are only tested.
 
 **Books.**
 - A book that's accepted has a puzzle for each shape that was read, the same way up, and no other.
@@ -162,6 +172,8 @@ Many tests compare the program with a slow model, in src/model.tests, that share
 - **Made puzzles:** their one solution at up to 24 squares, and holes, obvious cuts and repeats at
   up to 100. At 12 and 16 squares, `make` keeps just the shapes that the model does, and with a
   lower limit in place of its 5,000 misses, it gives up at exactly the same try.
+- **Several sizes.** A run is compared with a run of each size alone, for up to fifty sizes. A size
+  that's given again carries on with the model's next puzzles.
 - **Avoided lists.** At 12 and 16 squares, a list takes out just its own puzzles, and `make` gives
   up at the same try as without it.
 - **Books.** 200 books of small shapes, picked and turned at random, get the model's verdicts.
