@@ -116,24 +116,28 @@ it did the first time: about 12 seconds for 10,000, and minutes for 40,000. So u
 A size that's given again has to find its earlier puzzles again in the same way.
 
 ## What's proved
-These hold for every shape and seed, whenever the code returns. That it does return is only tested.
-So are reading the options and everything that's printed: the proofs stop at the cuts, puzzles and
-hints, before they're put into words, numbers and pictures.
+The rules below hold for every shape and seed. They all rely on four things that are only tested:
+- that `twins` finishes, and doesn't crash,
+- that it follows its options, and reads every list that you name, including those for `--avoid`,
+- that guesses are counted correctly, and that each grade begins where it should, and
+- that what's printed is right. The proofs stop at the cuts, puzzles and hints, before they're put
+  into words, numbers and pictures.
 
 **Reading.** A drawing that's accepted gives a square for each `#`, and no others. A shape's squares
 are always in reading order, and its rows and columns count from its own top and left. Shapes with
 a blank line between them are never read as one. That a good drawing is accepted is only tested.
 
 A list that's accepted gives a shape for each drawing that has a square, and no other shapes. That
-it gives each just once, in order and with the right line, is only tested.
+it gives each just once, in order and with the right line number, is only tested. Two drawings with
+no blank line between them count as one shape, so `--avoid` keeps out neither of them.
 
 **Solving.**
 - Each solution's pieces are connected through edges, match exactly and use every square once.
-  The last two are checked for every candidate, as the solver runs.
+  The solver checks the match and the squares of every cut as it runs.
 - No solution is missed. If the solver says that it checked every movement, it has found every cut,
   under any rotation, reflection and shift. So a shape that it calls unique has no second solution,
   and one that it calls impossible has none.
-- If it stops early, there really are more solutions than it was asked for.
+- If it stops early, there really are more solutions than `--max`.
 - No cut is counted twice. Piece A always holds the shape's first square, so exchanging the colors
   never makes another.
 
@@ -141,11 +145,10 @@ it gives each just once, in order and with the right line, is only tested.
 proved to be enough:
 - Every puzzle has exactly one solution, is in one part and has no holes.
 - Its cut isn't obvious by any of the four rules above, and no other cut is refused as obvious.
-- No puzzle is the same as another in the run, or as an avoided shape, under any rotation,
-  reflection and shift.
-- Unless `make` gives up, it has as many puzzles as were asked for of every size, in the order
-  given, each with a count of guesses that has the right grade. The count of guesses itself, and
-  where each grade begins, are only tested.
+- No puzzle is the same as another in the run, or as an avoided shape, however it's slid, turned or
+  flipped. But it may be another puzzle with a few squares added.
+- Unless `make` gives up, it has the full count of every size, in the order given.
+- If you ask for a grade, every puzzle has it.
 
 That `make` finds any puzzles, that it drops no good one, that each size brings what it gives alone,
 and when and at which size it gives up are only tested.
@@ -155,11 +158,12 @@ and when and at which size it gives up are only tested.
   Sorting only changes their order, to the fewest guesses first.
 - Each has exactly one solution and no obvious cut, and isn't the same as another in the book, or as
   an avoided shape.
-- A book is only refused if some shape in it is unfit, and each that's named really has no solution,
-  several solutions, an obvious cut, or the same shape as an avoided or an earlier one.
+- Once its shapes are read, a book is only refused if one of them is unfit. Each shape that's named
+  really has no solution, several solutions or an obvious cut, or is the same as an avoided or an
+  earlier one.
 
-That every unfit shape is named, with its first reason and the first place of the same shape, is
-only tested. So is that ties keep their order, and that every list on the command line is read.
+It's only tested that every unfit shape is named, that its message gives the first reason that
+applies and the first place where the shape appeared, and that sorting keeps ties in order.
 
 **Hints.** They're only given for a shape's one solution, and what they say is true of it. One
 movement of the kind in hint 1 carries piece A onto piece B, and pairs off the squares in hints 2
