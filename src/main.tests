@@ -1002,3 +1002,20 @@ test "a bare book has the same checks, and leaves out the margins" with scenario
       == refusal(1, "domino, line 1: obvious cut: symmetric")
   })
 }
+
+fn misplaced_list(name: Str) -> CommandResult {
+  refusal(
+    2,
+    "{name} comes after --avoid: put the book's own lists first, and give each avoided list its own --avoid",
+  )
+}
+
+test "a second list after one --avoid isn't put in the book" with scenarios {
+  with_tool(() => {
+    write_file("picks.txt", list_of([".##.. ####. ####. .#### .##.."]))
+    write_file("pub-1.txt", list_of([".#..... ###.... ####### .#####."]))
+    write_file("pub-2.txt", list_of(["...##.. ..###.. ..##### ..###.. ###...."]))
+    expect run_command("book picks.txt --bare --avoid pub-1.txt pub-2.txt")
+      == misplaced_list("pub-2.txt")
+  })
+}
