@@ -1019,3 +1019,48 @@ test "a second list after one --avoid isn't put in the book" with scenarios {
       == misplaced_list("pub-2.txt")
   })
 }
+
+type BookArgument = file | dash | avoid | joined_avoid | flag | end_of_options
+type BookArguments = List<BookArgument> where it.size <= 6
+
+test "in any order of arguments, a book has just the lists that come before every --avoid" (
+  arguments: BookArguments,
+) with scenarios {
+  // Each argument has a puzzle of its own, and standard input has the last.
+  puzzles = maker.make(1, [16], none, 7).map(puzzle => "{puzzle.shape.drawing()}\n")
+  var command = "book --bare", own = List<Int>(), misplaced = List<Text>()
+  var has_avoid = false, has_ended = false
+  for at, argument in arguments {
+    if has_ended and argument is not :file | :dash { continue }
+    word = match argument {
+      :file => "list{at}"
+      :dash => "-"
+      :avoid => "--avoid list{at}"
+      :joined_avoid => "--avoid=list{at}"
+      :flag => "--bare"
+      :end_of_options => "--"
+    }
+
+    command.add(" {word}")
+    match argument {
+      :file | :dash if has_avoid => misplaced.push(word)
+      :file => own.push(at)
+      :dash => own.push_unique(6)
+      :avoid | :joined_avoid => has_avoid = true
+      :flag => {}
+      :end_of_options => has_ended = true
+    }
+  }
+
+  if own.is_empty() { own.push(6) }
+  expected = if misplaced.first() is some(name) {
+    misplaced_list(name)
+  } else {
+    CommandResult { stdout: own.map(at => puzzles[at]).join("") }
+  }
+
+  with_tool(() => {
+    for at in 0..arguments.size { write_file("list{at}", puzzles[at]) }
+    expect run_command(command, input: puzzles[6]) == expected
+  })
+}
