@@ -63,6 +63,8 @@
 - `--bare` prints a blank line after every shape, even the last.
 - `book` names every unfit shape, in the order read, with the first reason that applies: no
   solution, several solutions, an obvious cut, published, repeated.
+- A file or `-` after an `--avoid` is refused before any list is read, even if it follows `--`. Only
+  the first is named.
 - All lists are read before any shape is judged: the avoided ones first, and then the book's. Only
   the first bad input is reported.
 - `--avoid` takes a file, and not `-`. A second `-` for `book` reads what's left of standard input,

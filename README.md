@@ -92,6 +92,9 @@ them out and `book` refuses them, however they're slid, turned or flipped. The l
 have repeats or hold shapes that aren't puzzles, but it has to exist. `twins` never writes to it.
 Before you append to a list, see that it ends with a blank line, as `--bare` output does.
 
+Each avoided list needs its own `--avoid`, and a book's own lists come before the first. `book`
+refuses a file or `-` after one, so `--avoid pub-*.txt` can't put a published list in the book.
+
 A seed gives the same puzzles in the same order, less the listed ones, and the next ones fill the
 count. So to make a run again, you need its lists as they were.
 

@@ -15,10 +15,10 @@ import ./solver
 // Makes and solves puzzles in which a shape is cut into two identical, connected pieces.
 // Draw a shape with # for each square, and a period or a space for each gap.
 type Command =
-  | make(MakeOptions)  // make new puzzles, with their hints and solutions
-  | book(files: List<cli.FileOrDash>, BookOptions)  // make a booklet from lists of shapes
+  | make(MakeOptions)                           // make new puzzles, with their hints and solutions
+  | book(BookOptions)                           // make a booklet from lists of shapes
   | solve(file: cli.FileOrDash?, SolveOptions)  // solve the shape in a file, or on standard input
-  | hint(file: cli.FileOrDash?, HintOptions)  // give hints for it, without the solution
+  | hint(file: cli.FileOrDash?, HintOptions)    // give hints for it, without the solution
 
 data MakeOptions {
   // the size of each shape, or several with commas, as in 16,24,30 (24 by default)
@@ -33,10 +33,15 @@ data MakeOptions {
 type PuzzleCount = Int where it >= 1
 
 data BookOptions {
-  sort: Bool,             // put the puzzles with the fewest guesses first
-  bare: Bool,             // print only the shapes, after the same checks
-  avoid: List<cli.File>,  // refuse the shapes that are listed in this file
+  sort: Bool,  // put the puzzles with the fewest guesses first
+  bare: Bool,  // print only the shapes, after the same checks
+  lists: List<BookList>,
 }
+
+// These are read together, since their order matters.
+type BookList =
+  | own(cli.FileOrDash)  // a list of shapes for the book, before any --avoid
+  | avoid(cli.File)      // refuse the shapes that are listed in this file
 
 data SolveOptions {
   max: solver.Limit = 10,  // the most solutions to show
@@ -56,7 +61,8 @@ MakeOptions is cli.Cli {
   avoid as "--avoid FILE"
 }
 
-BookOptions is cli.Cli { avoid as "--avoid FILE" }
+BookOptions is cli.Cli
+BookList is cli.Cli { own as "FILES", avoid as "--avoid FILE" }
 HintOptions is cli.Cli { level as "--level N" }
 SolveOptions is cli.Cli { max as "--max N" }
 
@@ -132,9 +138,28 @@ fn make(options: MakeOptions) -> u8 {
   0
 }
 
+// Returns the book's own lists, and the avoided ones. A shell turns `--avoid pub-*.txt` into one
+// avoided list and some operands, so an operand there may well be a published list.
+fn separate(lists: [BookList]) -> (List<cli.FileOrDash>, List<cli.File>) {
+  var own = List<cli.FileOrDash>(), avoided = List<cli.File>()
+  for list in lists {
+    match list {
+      :avoid(file) => avoided.push(file)
+      :own(file) if avoided.is_empty() => own.push(file)
+      :own(file) => {
+        advice = "put the book's own lists first, and give each avoided list its own --avoid"
+        fail bad_input("{file.text()} comes after --avoid: {advice}")
+      }
+    }
+  }
+
+  (own, avoided)
+}
+
 // Returns the exit code, which is 1 if any shape is unfit.
-fn make_book(files: [cli.FileOrDash], options: BookOptions) -> u8 {
-  avoided = options.avoid.flat_map(file => read_list(file))
+fn make_book(options: BookOptions) -> u8 {
+  (files, avoided_files) = separate(options.lists)
+  avoided = avoided_files.flat_map(file => read_list(file))
   entries = if files.is_empty() {
     read_list(none)
   } else {
@@ -177,7 +202,7 @@ fn hint(shape: Shape, options: HintOptions) -> u8 {
 fn run(command: Command) -> u8 {
   match command {
     :make(options) => make(options)
-    :book(files, options) => make_book(files, options)
+    :book(options) => make_book(options)
     :solve(file, options) => solve(read_shape(file), options)
     :hint(file, options) => hint(read_shape(file), options)
   }
