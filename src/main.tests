@@ -1064,3 +1064,18 @@ test "in any order of arguments, a book has just the lists that come before ever
     expect run_command(command, input: puzzles[6]) == expected
   })
 }
+
+fn damaged_list(place: Str) -> CommandResult {
+  refusal(2, "{place}: no solution, so the list may be damaged")
+}
+
+test "a list in which two drawings have run together is refused" with scenarios {
+  (first, second) = (".##.. ####. ####. .#### .##..", ".#..... ###.... ####### .#####.")
+  joined = "{first}{each(" ", " ..... ")}{second}"
+  command = each("book picks.txt --bare", "book picks.txt", "make --bare", "make")
+  with_tool(() => {
+    write_file("picks.txt", list_of([first, second]))
+    write_file("published.txt", list_of(["...##. ###### #####. ##.... .#....", joined]))
+    expect run_command("{command} --avoid published.txt") == damaged_list("published.txt, line 7")
+  })
+}
