@@ -12,6 +12,13 @@ import ./shape_list { Entry }
 import ./size_list { Numbers, SizeList }
 import ./solver
 
+// Nothing is printed if an avoided list holds a shape with no solution.
+claim before print(_) {
+  every read_avoided(_) returned avoided {
+    every entry in avoided { solver.is_solvable(entry.shape) }
+  }
+}
+
 // Makes and solves puzzles in which a shape is cut into two identical, connected pieces.
 // Draw a shape with # for each square, and a period or a space for each gap.
 type Command =
@@ -107,6 +114,8 @@ fn read_list(file: cli.File?) -> List<Entry> {
   }
 }
 
+fn read_avoided(files: [cli.File]) -> List<Entry> { files.flat_map(file => read_list(file)) }
+
 fn print(text: Str) {
   io.with_stdout(add => add(text)) catch error { fail lost_output("{error}") }
 }
@@ -120,7 +129,7 @@ fn name_seed(seed: Int) {
 }
 
 fn make(options: MakeOptions) -> u8 {
-  avoided = options.avoid.flat_map(file => read_list(file).map(entry => entry.shape))
+  avoided = read_avoided(options.avoid).map(entry => entry.shape)
   seed = options.seed else Random.below(1_000_000_000)
   sizes = size_list.sizes(options.squares)
   puzzles = maker.make(seed, sizes, options.grade, options.count, avoided) catch gave_up {
@@ -159,7 +168,7 @@ fn separate(lists: [BookList]) -> (List<cli.FileOrDash>, List<cli.File>) {
 // Returns the exit code, which is 1 if any shape is unfit.
 fn make_book(options: BookOptions) -> u8 {
   (files, avoided_files) = separate(options.lists)
-  avoided = avoided_files.flat_map(file => read_list(file))
+  avoided = read_avoided(avoided_files)
   entries = if files.is_empty() {
     read_list(none)
   } else {

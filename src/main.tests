@@ -1,5 +1,6 @@
 // These tests run the real main on a simulated machine.
 import server/scenarios { CommandResult, run_command, write_file }
+import ./model
 
 fn with_tool(scene: fn()) {
   scenarios.run(main, autostart: false, files: [("domino", "##\n")], scene)
@@ -1077,5 +1078,59 @@ test "a list in which two drawings have run together is refused" with scenarios 
     write_file("picks.txt", list_of([first, second]))
     write_file("published.txt", list_of(["...##. ###### #####. ##.... .#....", joined]))
     expect run_command("{command} --avoid published.txt") == damaged_list("published.txt, line 7")
+  })
+}
+
+// A puzzle, a shape with several solutions, and one with an obvious cut.
+table Listed | drawing: Str {
+  puzzle     | "###\n###\n..#\n..#\n"
+  block      | "##\n##\n"
+  mirrored   | "####\n.##.\n"
+}
+
+type Damage = unharmed | no_blank_line | periods | rule_above | spaced_out | cut_short
+type Archive = List<(Listed, Damage)> where it.size <= 4
+
+test "avoided lists are refused at the first shape that the model can't cut, and only then" (
+  archive: Archive,
+  is_book: Bool,
+) with scenarios {
+  var lists: List<Text> = ["", ""]
+  for at, (listed, damage) in archive {
+    drawing = listed.drawing
+    lists[at / 2].add(match damage {
+      :unharmed => "{drawing}\n"
+      :no_blank_line => "{drawing}"
+      :periods => "{drawing}....\n"
+      :rule_above => "####\n{drawing}\n"
+      :spaced_out => "{drawing.replace("#", "# ")}\n"
+      :cut_short => "{drawing.first_bytes(drawing.size - 3)}\n\n"
+    })
+  }
+
+  var damaged = List<Text>()
+  for number, list in lists {
+    var line = 1
+    for drawing in list.split_text("\n\n") {
+      places = model.places_in(drawing)
+      if places.first() is some((top, _)) and model.solutions_by_growing(places).is_empty() {
+        damaged.push("list{number}, line {line + top}")
+      }
+
+      line += drawing.count("\n") + 2
+    }
+  }
+
+  command = if is_book { "book picks" } else { "make --seed 1" }
+  with_tool(() => {
+    write_file("picks", list_of([".##.. ####. ####. .#### .##.."]))
+    for number, list in lists { write_file("list{number}", list) }
+    expected = if damaged.first() is some(place) {
+      damaged_list(place)
+    } else {
+      run_command(command)
+    }
+
+    expect run_command("{command} --avoid list0 --avoid list1") == expected
   })
 }

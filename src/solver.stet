@@ -27,6 +27,12 @@ pub spec fn cover(cuts: [Cut], shape: Shape, movement: Movement) -> Bool {
   }
 }
 
+pub spec fn is_solvable(shape: Shape) -> Bool {
+  any movement: Movement {
+    any piece: List<Square> { is_solution(shape, piece, movement) }
+  }
+}
+
 pub spec fn is_only_solution(shape: Shape, cut: Cut) -> Bool {
   cut.solves(shape) and every movement: Movement {
     every piece: List<Square> {
