@@ -29,6 +29,7 @@
 14. A `make` that succeeds has the full count for every size given, in that order.
 15. With one size, or none, `make` answers exactly as it did before it took several, even in its
     messages. Only `--help` differs.
+16. Nothing is printed if an avoided list holds a shape with no solution.
 
 ## Other rules
 - A guess is what README.md says it is, under Grades, and a piece may be flipped over.
@@ -66,7 +67,8 @@
 - A file or `-` after an `--avoid` is refused before any list is read, even if it follows `--`. Only
   the first is named.
 - All lists are read before any shape is judged: the avoided ones first, and then the book's. Only
-  the first bad input is reported.
+  the first bad input is reported. So a list that can't be read, or a book with no shapes, is
+  reported ahead of a damaged avoided list, and that ahead of any unfit shape.
 - `--avoid` takes a file, and not `-`. A second `-` for `book` reads what's left of standard input,
   which is nothing.
 - A byte order mark may begin a list. Anywhere else, it's an unknown symbol.

@@ -85,12 +85,22 @@ applies. Pieces that don't touch have a neck, and no straight cut.
 
 ## Never publishing a puzzle twice
     $ twins make --count 50 --bare --avoid published.txt > picks.txt
-    $ twins book picks.txt --avoid published.txt > booklet.txt && cat picks.txt >> published.txt
+    $ twins book picks.txt --avoid published.txt > booklet.txt &&
+        twins book picks.txt --bare >> published.txt
 
 `--avoid FILE` names a list of published shapes, and may be given any number of times. `make` leaves
-them out and `book` refuses them, however they're slid, turned or flipped. The list may be empty,
-have repeats or hold shapes that aren't puzzles, but it has to exist. `twins` never writes to it.
-Before you append to a list, see that it ends with a blank line, as `--bare` output does.
+them out and `book` refuses them, however they're slid, turned or flipped. The list may be empty, or
+have repeats, or shapes with several solutions or an obvious cut, but it has to exist. `twins` never
+writes to it. Append what `book --bare` prints, which always ends with a blank line. If you edit the
+list by hand, leave one at its end.
+
+Two drawings with no blank line between them, or only a row of periods, are read as one shape, and
+neither would be kept out. So `make` and `book` print nothing if an avoided list holds a shape with
+no solution, and name the first:
+
+    twins: published.txt, line 7: no solution, so the list may be damaged
+
+Damage that leaves a solvable shape goes unnoticed, and lets the puzzles in it out again.
 
 Each avoided list needs its own `--avoid`, and a book's own lists come before the first. `book`
 refuses a file or `-` after one, so `--avoid pub-*.txt` can't put a published list in the book.
@@ -107,14 +117,15 @@ guesses are its false leads plus one: up to 9 is easy, up to 19 is medium, and m
 ## Exit codes and speed
 It exits with 1 if there's no solution, no single solution to hint at, too few puzzles to be found,
 or an unfit shape in a book. It exits with 2 for bad input or options, which includes a list that
-can't be read and a book with no shapes, and with 3 if it can't write its output.
+can't be read, a damaged avoided list and a book with no shapes, and with 3 if it can't write its
+output.
 
 A puzzle of ordinary size takes about a millisecond. Time grows with the square of the size: about
 half a second for 1,000 squares, and a minute for 10,000, most of which is grading. Few
 large shapes are easy or medium, so finding one of 1,000 squares takes about ten seconds.
 
-Avoiding 50,000 shapes of 24 squares adds about a second and 120 MB. But if they came from the seed
-that you give, `make` has to find them all again before it reaches new ones, which takes as long as
+Avoiding 50,000 shapes of 24 squares adds about two seconds and 120 MB. But if they came from the
+seed that you give, `make` has to find them all again before it reaches new ones, which takes as long as
 it did the first time: about 12 seconds for 10,000, and minutes for 40,000. So use a new seed.
 A size that's given again has to find its earlier puzzles again in the same way.
 
@@ -131,8 +142,10 @@ are always in reading order, and its rows and columns count from its own top and
 a blank line between them are never read as one. That a good drawing is accepted is only tested.
 
 A list that's accepted gives a shape for each drawing that has a square, and no other shapes. That
-it gives each just once, in order and with the right line number, is only tested. Two drawings with
-no blank line between them count as one shape, so `--avoid` keeps out neither of them.
+it gives each just once, in order and with the right line number, is only tested.
+
+No puzzle is printed if a shape that was read from an avoided list has no solution, and a list is
+only called damaged if one has none. That the message names the first is only tested.
 
 **Solving.**
 - Each solution's pieces are connected through edges, match exactly and use every square once.

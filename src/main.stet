@@ -116,6 +116,15 @@ fn read_list(file: cli.File?) -> List<Entry> {
 
 fn read_avoided(files: [cli.File]) -> List<Entry> { files.flat_map(file => read_list(file)) }
 
+// Drawings that have run together, or been cut short, seldom leave a shape that can be cut.
+fn refuse_damage(avoided: [Entry]) {
+  claim succeeds == every entry in avoided { solver.is_solvable(entry.shape) }
+
+  if avoided.first_where(entry => not solver.has_solution(entry.shape)) is some(entry) {
+    fail bad_input("{entry.place()}: no solution, so the list may be damaged")
+  }
+}
+
 fn print(text: Str) {
   io.with_stdout(add => add(text)) catch error { fail lost_output("{error}") }
 }
@@ -129,7 +138,9 @@ fn name_seed(seed: Int) {
 }
 
 fn make(options: MakeOptions) -> u8 {
-  avoided = read_avoided(options.avoid).map(entry => entry.shape)
+  listed = read_avoided(options.avoid)
+  refuse_damage(listed)
+  avoided = listed.map(entry => entry.shape)
   seed = options.seed else Random.below(1_000_000_000)
   sizes = size_list.sizes(options.squares)
   puzzles = maker.make(seed, sizes, options.grade, options.count, avoided) catch gave_up {
@@ -179,6 +190,7 @@ fn make_book(options: BookOptions) -> u8 {
     fail bad_input("there are no shapes for the book: write # for each square")
   }
 
+  refuse_damage(avoided)
   var puzzles = book.compile(entries, avoided) catch refusal {
     for unfit in refusal.unfit { complain(report.of_unfit(unfit)) }
     return 1

@@ -340,7 +340,7 @@ test "make leaves out the listed shapes, any way up, and the next ones fill the 
     with scenarios {
   older = list_of([
     "....#.. ..####. .#####. .###### ######. .##....",
-    "###",
+    "## ##",
     "...#.. .####. #####. .####. .##### ..#### ....#.",
   ])
 
@@ -356,6 +356,9 @@ test "make leaves out the listed shapes, any way up, and the next ones fill the 
     write_file("2026.txt", "..##....\n..#####.\n.#######\n##.#####\n...##.#.\n")
     lists = "--avoid 2025.txt --avoid empty.txt --avoid 2026.txt"
     expect run_command("make --seed 7 --count 3 --bare {lists}") == expected
+
+    write_file("2025.txt", older.replace("\n\n##\n##\n\n", "\n\n###\n\n"))
+    expect run_command("make --seed 7 --count 3 --bare {lists}") == damaged_list("2025.txt, line 8")
   })
 }
 
@@ -927,10 +930,13 @@ test "book names the first place of a shape that's published or repeated" with s
       "..#. ..#. .### #### ###.",
       "..## ..## #### .### .#..",
     ]))
-    write_file("2025.txt", list_of(["###", ".##.. ##### ###.. ##..."]))
+    write_file("2025.txt", list_of(["####", ".##.. ##### ###.. ##..."]))
     write_file("2026.txt", list_of(["..##. ##### ..### ...##"]))
-    expect run_command("book a.txt b.txt {each("", "--bare")} --avoid 2025.txt --avoid 2026.txt")
-      == CommandResult { exit_code: 1, stderr: "{expected}\n" }
+    request = "book a.txt b.txt {each("", "--bare")} --avoid 2025.txt --avoid 2026.txt"
+    expect run_command(request) == CommandResult { exit_code: 1, stderr: "{expected}\n" }
+
+    write_file("2025.txt", list_of(["###", ".##.. ##### ###.. ##..."]))
+    expect run_command(request) == damaged_list("2025.txt, line 1")
   })
 }
 
@@ -1132,5 +1138,13 @@ test "avoided lists are refused at the first shape that the model can't cut, and
     }
 
     expect run_command("{command} --avoid list0 --avoid list1") == expected
+  })
+}
+
+test "every list is read before an avoided one is searched for damage" with scenarios {
+  with_tool(() => {
+    write_file("old", "###\n")
+    expect run_command(each("make --avoid old --avoid missing", "book missing --avoid old"))
+      == refusal(2, "\"missing\": no such file or folder")
   })
 }

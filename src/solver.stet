@@ -92,6 +92,12 @@ pub fn solve(shape: Shape, limit: Limit) -> Solutions {
   Solutions { cuts: found.cuts, is_complete: true }
 }
 
+pub fn has_solution(shape: Shape) -> Bool {
+  claim result == is_solvable(shape)
+
+  not solve(shape, 1).cuts.is_empty()
+}
+
 // Returns all of the cuts that one movement gives, or else some that number more than `limit`.
 fn cuts_by(shape: Shape, movement: Movement, limit: Limit) -> CutSet {
   claim every cut in result.cuts { cut.solves(shape) }

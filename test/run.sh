@@ -101,11 +101,22 @@ mv out all
 expect_exit 0 book --bare - - < all
 cmp out all
 
-# Avoiding 50,000 shapes of 24 squares takes seconds. These have eight rows of three, each indented
-# by up to three spaces, and the published puzzles come last.
+# Avoiding 50,000 shapes of 24 squares takes seconds. Each of these is a path of 12 squares that
+# runs right and down, with its twin below it. The published puzzles come last.
 awk 'BEGIN {
   for (shape = 0; shape < 50000; shape++) {
-    for (row = 0; row < 8; row++) print substr("   ", 1, int(shape / 4 ^ row) % 4) "###"
+    for (piece = 0; piece < 2; piece++) {
+      row = substr("........................", 1, piece * int(shape / 2048)) "#"
+      for (step = 0; step < 11; step++) {
+        if (int(shape / 2 ^ step) % 2) {
+          row = row "#"
+        } else {
+          print row
+          row = substr("....................................", 1, length(row) - 1) "#"
+        }
+      }
+      print row
+    }
     print ""
   }
 }' > archive
@@ -117,6 +128,12 @@ cat published out | cmp - all
 [ ! -s out ]
 [ "$(grep -c 'published at archive' err)" = 150 ]
 cmp archive archive.before
+
+# Damage is found even at the end of it.
+{ cat archive; echo '###'; } > damaged
+(ulimit -t 20; expect_exit 2 make --bare --avoid damaged)
+[ ! -s out ]
+echo "twins: damaged, line $(grep -c '' damaged): no solution, so the list may be damaged" | cmp - err
 
 # However many shapes are unfit, each gets its line.
 (ulimit -t 60; expect_exit 1 book archive --avoid archive)
