@@ -1148,3 +1148,24 @@ test "every list is read before an avoided one is searched for damage" with scen
       == refusal(2, "\"missing\": no such file or folder")
   })
 }
+
+test "book refuses a staircase, unless another rule names it or one edge is elsewhere"
+    with scenarios {
+  input = list_of([
+    "...#.. #####. #####. ###### #####. .####. .####.",
+    "...#.. ...#.. ..##.. .##### ###### #####. ####..",
+    ".....#.. ..#####. ######## .######. ..##.#.. ..#.....",
+    "..# .## ##. ##. .#.",
+    "..####. ######. ######. ####### ######. ...#...",
+  ])
+
+  expected = """
+    twins: standard input, line 1: obvious cut: diagonal
+    twins: standard input, line 17: obvious cut: diagonal
+    twins: standard input, line 24: obvious cut: neck
+    twins: standard input, line 30: obvious cut: diagonal
+    """
+  with_tool(() => {
+    expect run_command("book", input) == CommandResult { exit_code: 1, stderr: "{expected}\n" }
+  })
+}
