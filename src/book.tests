@@ -15,7 +15,8 @@ fn reason_by_model(entry: Entry, earlier: [Entry], avoided: [Entry]) -> Text? {
   if model.is_symmetric(places) { return "obvious cut: symmetric" }
   if 3 * model.most_in_line(edges) > 2 * edges.size { return "obvious cut: straight" }
   if F64(edges.size) < F64(places.size).sqrt() { return "obvious cut: neck" }
-  if model.is_obvious(places, solutions[0]) { return "obvious cut: halving" }
+  if model.is_halving(places, solutions[0]) { return "obvious cut: halving" }
+  if model.fewest_off_staircase(edges) == 0 { return "obvious cut: diagonal" }
 
   if first_same(places, avoided) is some(place) { return "published at {place}" }
   if first_same(places, earlier) is some(place) { return "repeats {place}" }
@@ -83,6 +84,7 @@ test "a book is accepted or refused just as the model says, whichever way up its
   expect outcomes.keys().sorted() == [
     "accepted",
     "no solution",
+    "obvious cut: diagonal",
     "obvious cut: halving",
     "obvious cut: neck",
     "obvious cut: straight",

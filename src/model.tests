@@ -178,14 +178,27 @@ pub fn halved_columns(places: [Place], first: [Place]) -> (Int, Int) {
   halved_rows(places.map(((y, x)) => (x, y)), first.map(((y, x)) => (x, y)))
 }
 
+pub fn is_halving(places: [Place], first: [Place]) -> Bool {
+  [halved_rows(places, first), halved_columns(places, first)].any(
+    ((halved, all)) => F64(halved) > F64(2 * all) / 3.0
+  )
+}
+
+// Returns how many of a seam's edges are off its best staircase. The middles of the edges between
+// two neighboring diagonals are on one slanting line.
+pub fn fewest_off_staircase(edges: [Place]) -> Int {
+  rising = edges.map(((y, x)) => edges.count(edge => edge.0 - y != x - edge.1))
+  falling = edges.map(((y, x)) => edges.count(edge => edge.0 - y != edge.1 - x))
+  (rising + falling).min() else 0
+}
+
 pub fn is_obvious(places: [Place], first: [Place]) -> Bool {
   edges = seam(places, first)
   is_symmetric(places)
     or F64(most_in_line(edges)) > F64(2 * edges.size) / 3.0
     or F64(edges.size) < F64(places.size).sqrt()
-    or [halved_rows(places, first), halved_columns(places, first)].any(
-      ((halved, all)) => F64(halved) > F64(2 * all) / 3.0
-    )
+    or is_halving(places, first)
+    or fewest_off_staircase(edges) == 0
 }
 
 // Returns each of the eight ways to turn a place, always in the same order.

@@ -74,14 +74,48 @@ pub spec fn is_neck(shape: Shape, cut: Cut) -> Bool {
   cut_length(shape, cut) * cut_length(shape, cut) < shape.squares.size
 }
 
-// The README's four rules.
+pub spec fn is_halving_cut(shape: Shape, cut: Cut) -> Bool {
+  3 * halved_rows(shape, cut) > 2 * shape.height or 3 * halved_columns(shape, cut) > 2 * shape.width
+}
+
+// Whether there's an edge of the cut between two squares.
+pub spec fn meet_at_cut(cut: Cut, one: Square, other: Square) -> Bool {
+  one.touches(other) and cut.piece.squares.has(one) != cut.piece.squares.has(other)
+}
+
+// Whether a square is on this diagonal or the next. Row plus column stays the same along a rising
+// diagonal, and row minus column along a falling one.
+pub spec fn is_on_diagonals(square: Square, is_rising: Bool, first: Int) -> Bool {
+  diagonal = if is_rising { square.row + square.column } else { square.row - square.column }
+  diagonal == first or diagonal == first + 1
+}
+
+// Whether every edge of the cut lies between the same two neighboring diagonals.
+pub spec fn is_staircase(shape: Shape, cut: Cut, is_rising: Bool) -> Bool {
+  any first: Int {
+    every one in shape.squares {
+      every other in shape.squares {
+        if meet_at_cut(cut, one, other) {
+          is_on_diagonals(one, is_rising, first) and is_on_diagonals(other, is_rising, first)
+        }
+      }
+    }
+  }
+}
+
+pub spec fn is_diagonal_cut(shape: Shape, cut: Cut) -> Bool {
+  opaque
+  is_staircase(shape, cut, true) or is_staircase(shape, cut, false)
+}
+
+// The README's five rules.
 pub spec fn is_obvious(shape: Shape, cut: Cut) -> Bool {
   opaque
   has_symmetry(shape)
     or is_straight_cut(shape, cut)
     or is_neck(shape, cut)
-    or 3 * halved_rows(shape, cut) > 2 * shape.height
-    or 3 * halved_columns(shape, cut) > 2 * shape.width
+    or is_halving_cut(shape, cut)
+    or is_diagonal_cut(shape, cut)
 }
 
 // Returns the first rule that applies.
@@ -151,9 +185,7 @@ fn is_short(edges: [GridLine], shape: Shape) -> Bool { edges.size * edges.size <
 
 // Cutting each row, or each column, in the middle is the first thing that a reader tries.
 fn is_halving(shape: Shape, cut: Cut) -> Bool {
-  claim result
-    == (3 * halved_rows(shape, cut) > 2 * shape.height
-      or 3 * halved_columns(shape, cut) > 2 * shape.width)
+  claim result == is_halving_cut(shape, cut)
 
   squares = shape.squares.keys()
   var rows = 0, columns = 0

@@ -93,7 +93,7 @@ test "the model finds the same cuts obvious, at ordinary sizes" {
 }
 
 test "a cut is judged as the model judges it, any way up, and whichever piece is A" {
-  var rng = random.new(2), just_over = 0, at_limit = 0
+  var rng = random.new(2), just_over = 0, at_limit = 0, one_edge_off = 0
   for size in [14, 24, 30].flat_map(size => List.filled(500, size)) {
     grown = grower.grow_shape(edit rng, size) else continue
     cut = solver.solve(grown, 1).unique() else continue
@@ -111,10 +111,15 @@ test "a cut is judged as the model judges it, any way up, and whichever piece is
       if 3 * (halved - 1) <= 2 * all < 3 * halved { just_over += 1 }
       if 3 * halved == 2 * all and not expected { at_limit += 1 }
     }
+
+    if model.fewest_off_staircase(model.seam(places, first)) == 1 and not expected {
+      one_edge_off += 1
+    }
   }
 
-  // Cuts were tried on both sides of the limit for halved rows and columns.
-  expect just_over > 0 and at_limit > 0
+  // Cuts were tried on both sides of the limit for halved rows and columns, and some were kept
+  // that are only one edge from a staircase.
+  expect just_over > 0 and at_limit > 0 and one_edge_off > 0
 }
 
 // Returns the same cut, with piece B as piece A.
