@@ -13,7 +13,7 @@
 4. The same cut is never counted twice, whether its colors are exchanged or another movement
    gives it too.
 5. Every puzzle that `make` or `book` prints has exactly one solution, and its cut isn't obvious by
-   any of README.md's four rules. No other cut is refused as obvious.
+   any of README.md's five rules. No other cut is refused as obvious.
 6. A hint is always true of the solution.
 7. A shape's squares are in reading order, from row 0 and column 0. The hints and pictures rely on
    it.
@@ -47,7 +47,7 @@
 - Only `make` and `book` refuse an obvious cut. `solve` and `hint` treat such a shape like any
   other.
 - Pieces that don't touch have a neck, and no straight cut.
-- `make` takes even sizes of 8 or more. It finds only three puzzles of 8 squares, and none of 10.
+- `make` takes even sizes of 8 or more. It finds only two puzzles of 8 squares, and none of 10.
 - A size that's given again is made as if its earlier puzzles were in an avoided list. If it falls
   short, the message doesn't count those.
 - A bad or empty size among several gets the message that it would get alone.
@@ -55,7 +55,7 @@
 - `make` counts a gap as a hole even if it's open at a corner.
 - `make` gives up after 5,000 tries in a row that bring no new puzzle, even if a few remain. The
   count starts again for each size. It never prints a short booklet.
-- A shape that's refused as obvious counts toward giving up, whichever of the four rules refuses it.
+- A shape that's refused as obvious counts toward giving up, whichever of the five rules refuses it.
 - Toward giving up, a puzzle that's left out only for being listed counts as found, the first time
   that it comes up. A listed shape that isn't a puzzle, or has the wrong grade, is a miss.
 - With `--avoid`, a seed gives the same puzzles in the same order, less the listed ones.

@@ -55,8 +55,10 @@ the first that falls short and counts only its puzzles, so a later one may need 
 Each puzzle has one solution, no holes and no obvious cut. A cut is obvious if:
 - the shape is symmetric,
 - over two thirds of the cut lies on one line,
-- the cut is a neck that's shorter than the square root of the shape's area, or
-- it halves over two thirds of the shape's rows, or over two thirds of its columns.
+- the cut is a neck that's shorter than the square root of the shape's area,
+- it halves over two thirds of the shape's rows, or over two thirds of its columns, or
+- it's a plain staircase: every edge lies between the same two neighboring diagonals of squares,
+  slanting either way. One edge elsewhere is enough to pass.
 
 A row is halved if the left half of its squares is all in one piece, and the right half is all in
 the other. Gaps don't count, so `A.AB..B` is halved, but `AAB`, `AAAB`, `ABBA` and `AA` aren't. A
@@ -80,8 +82,8 @@ its first square, with the first of these reasons that applies:
     twins: picks.txt, line 14: published at 2026.txt, line 52
     twins: picks.txt, line 29: repeats picks.txt, line 22
 
-An obvious cut is `symmetric`, `straight`, `neck` or `halving`, by the first of the four rules that
-applies. Pieces that don't touch have a neck, and no straight cut.
+An obvious cut is `symmetric`, `straight`, `neck`, `halving` or `diagonal`, by the first of the five
+rules that applies. Pieces that don't touch have a neck, and no straight cut.
 
 ## Never publishing a puzzle twice
     $ twins make --count 50 --bare --avoid published.txt > picks.txt
@@ -160,7 +162,7 @@ only called damaged if one has none. That the message names the first is only te
 **Making.** Each grown shape is checked as `make` runs, and dropped if it fails. Those checks are
 proved to be enough:
 - Every puzzle has exactly one solution, is in one part and has no holes.
-- Its cut isn't obvious by any of the four rules above, and no other cut is refused as obvious.
+- Its cut isn't obvious by any of the five rules above, and no other cut is refused as obvious.
 - No puzzle is the same as another in the run, or as an avoided shape, however it's slid, turned or
   flipped. But it may be another puzzle with a few squares added.
 - Unless `make` gives up, it has the full count of every size, in the order given.

@@ -40,6 +40,7 @@ fn stock(edit rng: random.Rng) -> List<Shape> {
     "##... #..## ...#.",
     "### #.# ###",
     "#... #### ###. #### .##.",
+    "#### .### ...#",
     "..#. ..## .### #### ##.# ##.. #...",
   ]
 

@@ -182,7 +182,7 @@ test "a run that gives up names its seed" with scenarios {
   with_tool(() => {
     expect run_command("make --squares 12 --count 30 --seed 4") == refusal(
       1,
-      "found 28 of 30 puzzles with seed 4, then none in 5000 tries: try another size, grade or count",
+      "found 25 of 30 puzzles with seed 4, then none in 5000 tries: try another size, grade or count",
     )
   })
 }
@@ -248,7 +248,7 @@ fn bare(shapes: [Str]) -> CommandResult { CommandResult { stdout: list_of(shapes
 // gaps), and 5 of 7 rows.
 test "make passes over a shape whose cut halves its rows or its columns" with scenarios {
   (options, next) = each(
-    ("--squares 24 --grade hard --seed 37", "....#. .####. .##### .####. .####. #####. ..#..."),
+    ("--squares 24 --grade hard --seed 37", "####... ####### ####### .######"),
     ("--squares 24 --seed 175", ".###.... ####.... .###.... ####.... .####### .#.#.#.."),
     ("--squares 30 --seed 63", "...#. .###. .###. .#### .#### ##### ##### ..#.. .##.. .##.."),
     ("--squares 24 --seed 646", "....#. ...### ..#### .####. .###.. ###... ###... ##.... .#...."),
@@ -264,11 +264,10 @@ test "make keeps a shape whose cut halves 4 of its 6 columns" with scenarios {
   })
 }
 
-test "the README's booklet has no cut that halves the rows, and is still full" with scenarios {
+test "the README's booklet has no halved rows and no staircase, and is still full" with scenarios {
   expected = bare([
     "..##### ..####. ..####. ..####. .####.. .####.. #####..",
     "..#..... .####... #####... #######. ..###### ..#####. ....##..",
-    "...#.. #####. #####. ###### #####. .####. .####.",
     "....##.. ....#### ...##### .####### #######. .####... ...#....",
     "..##. ##### ####. .#### ##### .#### .#### .##..",
     "....###. #######. ######## .####### ####...#",
@@ -278,6 +277,7 @@ test "the README's booklet has no cut that halves the rows, and is still full" w
     "######. ####### ####### ####### .###...",
     "....### ####### ####### ####### #####.. ..#....",
     ".......# ....#### ######## #######. #######. .###....",
+    "...#.... .###.... ######.. ######## ..###### ....#### ....##..",
   ])
 
   with_tool(() => {
@@ -317,7 +317,7 @@ test "make prints no puzzles if it finds too few" with scenarios {
   with_tool(() => {
     expect run_command("make --squares 8 --count 4 --seed 1") == refusal(
       1,
-      "found 3 of 4 puzzles with seed 1, then none in 5000 tries: try another size, grade or count",
+      "found 2 of 4 puzzles with seed 1, then none in 5000 tries: try another size, grade or count",
     )
   })
 }
@@ -649,8 +649,8 @@ test "the sizes come in the order given" with scenarios {
     ".###### ####### ####### #####.. ###.... #...... #......",
     "..##. ####. .#### .#### ..##.",
     "..#.. .##.. .#### ####. .###. .##..",
-    ".###### ####### #..#### .....## .....## ....##.",
     ".#####.. #######. ######## .###.... ..#.....",
+    "....#.... ...###... ...####.. ..####### .######.. ###......",
   ])
 
   with_tool(() => {
@@ -667,8 +667,8 @@ test "the grade and the lists apply to every size" with scenarios {
   unlisted = bare([
     "..#####. ######## ...###..",
     ".### .### .### .### ####",
-    ".....##. .....#.. ..#####. ..###### ######.. #.##.... ...#....",
     "....#... ....#.#. ....###. .####### ######## ..###...",
+    "...##.#... ....###... ....###### ..######.. .###...... ##.#......",
   ])
 
   with_tool(() => {
@@ -703,9 +703,9 @@ test "a size that's given twice has its full count, and book finds no repeat" wi
 
 test "with several sizes, giving up names the first that falls short" with scenarios {
   (options, progress) = each(
-    ("--squares 24,12,8 --count 30", "28 of 30 puzzles of 12 squares"),
+    ("--squares 24,12,8 --count 30", "25 of 30 puzzles of 12 squares"),
     ("--squares 16,10 --bare", "0 of 1 puzzle of 10 squares"),
-    ("--squares 12,12 --count 20", "8 of 20 puzzles of 12 squares"),
+    ("--squares 12,12 --count 20", "5 of 20 puzzles of 12 squares"),
   )
 
   with_tool(() => {

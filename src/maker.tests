@@ -159,14 +159,14 @@ test "a listed puzzle of another grade is still a miss" {
 }
 
 test "a search may take over 5,000 tries in all" {
-  expected = puzzles_by_model(7, 12, 28)
+  expected = puzzles_by_model(7, 12, 25)
   expect expected.sum(((_, tries)) => tries) > 5000
-  expect make(7, [12], none, 28).map(puzzle => puzzle.shape.drawing())
+  expect make(7, [12], none, 25).map(puzzle => puzzle.shape.drawing())
     == expected.map(((drawing, _)) => drawing)
 }
 
-test "giving up says how many were found: three of 8 squares, and none of 10" {
-  expect make(1, [8], none, 4) fails GaveUp { size: 8, made: 3 }
+test "giving up says how many were found: two of 8 squares, and none of 10" {
+  expect make(1, [8], none, 4) fails GaveUp { size: 8, made: 2 }
   expect make(1, [10], none, 1) fails GaveUp { size: 10, made: 0 }
 }
 
@@ -189,9 +189,10 @@ test "by the model, a size that's given again carries on with the seed's next pu
 }
 
 test "giving up is about the first size that falls short, and counts only its puzzles" {
-  expect make(1, [16, 8, 10], none, 4) fails GaveUp { size: 8, made: 3 }
+  expect make(1, [16, 8, 10], none, 4) fails GaveUp { size: 8, made: 2 }
   expect make(1, [10, 8, 16], none, 4) fails GaveUp { size: 10, made: 0 }
-  expect make(1, [8, 16, 8], none, 2) fails GaveUp { size: 8, made: 1 }
+  expect make(1, [12, 16, 12], none, 20) fails GaveUp { size: 12, made: 5 }
+  expect make(1, [8, 16, 8], none, 2) fails GaveUp { size: 8, made: 0 }
 }
 
 test "a shape with several cuts, or an obvious one, isn't a puzzle" {

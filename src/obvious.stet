@@ -7,7 +7,7 @@ import ./shape { Shape, turn_settles_shift }
 
 part proofs/obvious
 
-pub type Giveaway = symmetric_shape | straight_cut | short_cut | halving_cut
+pub type Giveaway = symmetric_shape | straight_cut | short_cut | halving_cut | diagonal_cut
 
 type GridLine = above_row(Int) | left_of_column(Int)
 
@@ -90,22 +90,20 @@ pub spec fn is_on_diagonals(square: Square, is_rising: Bool, first: Int) -> Bool
   diagonal == first or diagonal == first + 1
 }
 
-// Whether every edge of the cut lies between the same two neighboring diagonals.
-pub spec fn is_staircase(shape: Shape, cut: Cut, is_rising: Bool) -> Bool {
-  any first: Int {
-    every one in shape.squares {
-      every other in shape.squares {
-        if meet_at_cut(cut, one, other) {
-          is_on_diagonals(one, is_rising, first) and is_on_diagonals(other, is_rising, first)
-        }
+// Whether every edge of the cut lies between this diagonal and the next.
+pub spec fn lies_between(shape: Shape, cut: Cut, is_rising: Bool, first: Int) -> Bool {
+  every one in shape.squares {
+    every other in shape.squares {
+      if meet_at_cut(cut, one, other) {
+        is_on_diagonals(one, is_rising, first) and is_on_diagonals(other, is_rising, first)
       }
     }
   }
 }
 
-pub spec fn is_diagonal_cut(shape: Shape, cut: Cut) -> Bool {
+pub spec fn is_staircase(shape: Shape, cut: Cut, is_rising: Bool) -> Bool {
   opaque
-  is_staircase(shape, cut, true) or is_staircase(shape, cut, false)
+  any first: Int { lies_between(shape, cut, is_rising, first) }
 }
 
 // The README's five rules.
@@ -115,7 +113,8 @@ pub spec fn is_obvious(shape: Shape, cut: Cut) -> Bool {
     or is_straight_cut(shape, cut)
     or is_neck(shape, cut)
     or is_halving_cut(shape, cut)
-    or is_diagonal_cut(shape, cut)
+    or is_staircase(shape, cut, true)
+    or is_staircase(shape, cut, false)
 }
 
 // Returns the first rule that applies.
@@ -125,6 +124,9 @@ pub fn giveaway(shape: Shape, cut: Cut) -> Giveaway? {
   claim (result == :straight_cut) == (not has_symmetry(shape) and is_straight_cut(shape, cut))
   claim (result == :short_cut)
     == (not has_symmetry(shape) and not is_straight_cut(shape, cut) and is_neck(shape, cut))
+  claim (result == :halving_cut)
+    == (not (has_symmetry(shape) or is_straight_cut(shape, cut) or is_neck(shape, cut))
+      and is_halving_cut(shape, cut))
 
   edges = edges_of(shape, cut)
   if is_symmetric(shape) {
@@ -135,6 +137,8 @@ pub fn giveaway(shape: Shape, cut: Cut) -> Giveaway? {
     :short_cut
   } else if is_halving(shape, cut) {
     :halving_cut
+  } else if keeps_to_diagonals(shape, cut, true) or keeps_to_diagonals(shape, cut, false) {
+    :diagonal_cut
   } else {
     none
   }
@@ -209,6 +213,28 @@ fn halves(cut: Cut, line: [Square]) -> Bool {
   half = line.size / 2
   line[..half].all(square => cut.piece.has(square) == starts_in_a)
     and line[half..].all(square => cut.piece.has(square) != starts_in_a)
+}
+
+// A cut is a plain staircase if the squares along it are all on two neighboring diagonals.
+fn keeps_to_diagonals(shape: Shape, cut: Cut, is_rising: Bool) -> Bool {
+  claim result == is_staircase(shape, cut, is_rising)
+
+  along = shape.squares.keys().filter(square => is_beside_cut(shape, cut, square))
+  diagonals = along.map(square => diagonal_of(square, is_rising))
+  first = diagonals.min() else 0  // If the cut has no edges, any diagonal will do.
+  fits = diagonals.all(diagonal => diagonal <= first + 1)
+  prove if fits { lies_between(shape, cut, is_rising, first) }
+  fits
+}
+
+fn diagonal_of(square: Square, is_rising: Bool) -> Int {
+  if is_rising { square.row + square.column } else { square.row - square.column }
+}
+
+fn is_beside_cut(shape: Shape, cut: Cut, square: Square) -> Bool {
+  claim result == any other in shape.squares { meet_at_cut(cut, square, other) }
+
+  square.neighbors().any(near => shape.has(near) and cut.piece.has(near) != cut.piece.has(square))
 }
 
 // Returns the line that each edge of the cut lies on.

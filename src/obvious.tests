@@ -61,6 +61,11 @@ test "halving 5 rows of 7 is obvious, but 4 columns of 6 aren't" {
   expect judge("....##\n.#.##\n####\n####\n.####\n..####\n..##\n..#") is none
 }
 
+test "a staircase is obvious, slanting either way, but not with one edge elsewhere" {
+  expect judge("...#\n#####\n#####\n######\n#####\n.####\n.####") == :diagonal_cut
+  expect judge("...#\n...#\n..##\n.#####\n######\n#####\n####") is none
+}
+
 test "a row is halved if it reads like AABB or BBAA" {
   domino = Shape.parse("##")
   cut = solver.solve(domino, 1).unique() else panic("a domino has one solution")

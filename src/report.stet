@@ -59,6 +59,7 @@ table rule_name(giveaway: Giveaway) -> Str {
   :straight_cut    => "straight"
   :short_cut       => "neck"
   :halving_cut     => "halving"
+  :diagonal_cut    => "diagonal"
 }
 
 fn verdict(solutions: Solutions) -> Text {
