@@ -1169,3 +1169,41 @@ test "book refuses a staircase, unless another rule names it or one edge is else
     expect run_command("book", input) == CommandResult { exit_code: 1, stderr: "{expected}\n" }
   })
 }
+
+test "make leaves out a puzzle that's an earlier one with a square added to each piece"
+    with scenarios {
+  expected = bare([
+    ".##.. ##### ##### ####. .###. .###. ...##",
+    ".....#.. ..###### ..###### #######. #.####.. ....#...",
+    ".....##... .....###.. .....##... ##...##### #######... .#.####... ...#...... ...#......",
+  ])
+
+  with_tool(() => {
+    expect run_command("make --squares 24,26,28 --seed 2 --bare") == expected
+  })
+}
+
+test "make leaves out a near copy that's smaller than the earlier puzzle" with scenarios {
+  expected = bare([
+    "......## .....### ....###. ...####. ..#####. ..###... ..##.... .###.... #####... ##......",
+    "...##. .####. .##### ###### #..### ...##. ....#.",
+    ".....# ...### ..#### .####. .###.. .##... .##... ###...",
+  ])
+
+  with_tool(() => {
+    expect run_command("make --squares 32,24,22 --seed 8 --bare") == expected
+  })
+}
+
+test "book accepts near copies, of each other and of avoided shapes" with scenarios {
+  picks = list_of([
+    ".....#.. ..###### ..###### #######. #.####.. ....#...",
+    "......#.. ..####### ...###### ########. .#.####.. .....#...",
+  ])
+
+  with_tool(() => {
+    write_file("picks.txt", picks)
+    write_file("old.txt", list_of([".##.. ##### ##### ####. .###. .###. ...##"]))
+    expect run_command("book picks.txt --bare --avoid old.txt") == CommandResult { stdout: picks }
+  })
+}
