@@ -7,6 +7,7 @@ import ./grading { Grade }
 import ./grid { Square }
 import ./grower
 import ./movement { Movement }
+import ./near_copy { are_near_copies }
 import ./obvious { Giveaway }
 import ./shape { Shape }
 import ./solver
@@ -87,6 +88,12 @@ pub spec fn has_no_repeats(puzzles: [Puzzle]) -> Bool {
   }
 }
 
+spec fn has_no_near_copies(puzzles: [Puzzle]) -> Bool {
+  every one in puzzles {
+    every other in puzzles { not are_near_copies(one, other) }
+  }
+}
+
 pub spec fn are_unlisted(puzzles: [Puzzle], avoided: [Shape]) -> Bool {
   every puzzle in puzzles {
     every listed in avoided { not are_same(puzzle.shape, listed) }
@@ -134,6 +141,7 @@ pub fn make(
   }
 
   claim if succeeds { has_no_repeats(result) and are_unlisted(result, avoided) }
+  claim if succeeds { has_no_near_copies(result) }
 
   var listed = Catalog.of(avoided), puzzles = List<Puzzle>()
   for done, size in sizes {

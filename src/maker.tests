@@ -188,6 +188,54 @@ test "by the model, a size that's given again carries on with the seed's next pu
   expect drawings_of(make(seed, [12, 12, 16, 12], none, 3)) == small[..6] + large + small[6..]
 }
 
+fn pieces_of(puzzle: Puzzle) -> model.Pieces {
+  model.pieces(model.places_in(puzzle.shape.drawing()), piece_of(puzzle))
+}
+
+// Takes each size's puzzles from a run of that size alone, and passes over any that the booklet
+// already has, or that the model calls a near copy of one that it has.
+fn booklet_by_model(
+  seed: Int,
+  sizes: [SquareCount],
+  grade: Grade?,
+  count: Int,
+  avoided: [Shape] = [],
+) -> List<Text> {
+  var booklet = List<Puzzle>()
+  for done, size in sizes {
+    var taken = 0
+    while booklet.size < (done + 1) * count {
+      missing = (done + 1) * count - booklet.size
+      for next in make(seed, [size], grade, taken + missing, avoided)[taken..] {
+        pieces = pieces_of(next)
+        is_new = booklet
+          .map(puzzle => pieces_of(puzzle))
+          .all(earlier => earlier != pieces and not model.are_near_copies(earlier, pieces))
+        if is_new { booklet.push(next) }
+      }
+
+      taken += missing
+    }
+  }
+
+  drawings_of(booklet)
+}
+
+test "a booklet leaves out just the model's near copies, whatever its sizes" {
+  var rng = random.new(each(1, 2, 3)), changed = 0
+  for seed in 0..10 {
+    // These come in any order, may repeat, and are often close enough to have near copies.
+    sizes = List.filled_by(rng.between(2, 4), _ => SquareCount(2 * rng.between(8, 14)))
+    expected = booklet_by_model(seed, sizes, none, 4)
+    expect drawings_of(make(seed, sizes, none, 4)) == expected
+
+    alone = sizes.flat_map(size => drawings_of(make(seed, [size], none, 4)))
+    if alone.any(drawing => not expected.has(drawing)) { changed += 1 }
+  }
+
+  expect changed > 0
+}
+
 test "giving up is about the first size that falls short, and counts only its puzzles" {
   expect make(1, [16, 8, 10], none, 4) fails GaveUp { size: 8, made: 2 }
   expect make(1, [10, 8, 16], none, 4) fails GaveUp { size: 10, made: 0 }

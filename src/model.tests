@@ -207,6 +207,38 @@ fn turnings(place: Place) -> [Place; 8] {
   [(y, x), (x, -y), (-y, -x), (-x, y), (y, -x), (-x, -y), (-y, x), (x, y)]
 }
 
+// A puzzle, as the places of its two pieces.
+pub type Pieces = (List<Place>, List<Place>)
+
+pub fn pieces(places: [Place], first: [Place]) -> Pieces {
+  (copy first, places.filter(place => not first.has(place)))
+}
+
+pub fn are_near_copies(one: Pieces, other: Pieces) -> Bool {
+  (small, large) = if one.0.size < other.0.size { (one, other) } else { (other, one) }
+  0.75 <= F64(small.0.size) / F64(large.0.size) < 1.0
+    and (lies_inside(small, large.0, large.1) or lies_inside(small, large.1, large.0))
+}
+
+// Tries every way to lay the first place of a puzzle in the first of two pieces.
+pub fn lies_inside(small: Pieces, first: [Place], second: [Place]) -> Bool {
+  start = small.0[0]
+  for way in 0..8 {
+    for to in first {
+      fits = [(small.0[..], first), (small.1[..], second)].all(((inner, outer)) => {
+        inner.all(place => {
+          (down, right) = turnings((place.0 - start.0, place.1 - start.1))[way]
+          outer.has((to.0 + down, to.1 + right))
+        })
+      })
+
+      if fits { return true }
+    }
+  }
+
+  false
+}
+
 // A movement, as where it takes these three places.
 type Landing = List<Place>
 const probes: List<Place> = [(0, 0), (0, 1), (1, 0)]
