@@ -30,6 +30,7 @@
 15. With one size, or none, `make` answers exactly as it did before it took several, even in its
     messages. Only `--help` differs.
 16. Nothing is printed if an avoided list holds a shape with no solution.
+17. No run of `make` prints two puzzles that are near copies, as README.md defines them.
 
 ## Other rules
 - A guess is what README.md says it is, under Grades, and a piece may be flipped over.
@@ -56,9 +57,10 @@
 - `make` gives up after 5,000 tries in a row that bring no new puzzle, even if a few remain. The
   count starts again for each size. It never prints a short booklet.
 - A shape that's refused as obvious counts toward giving up, whichever of the five rules refuses it.
-- Toward giving up, a puzzle that's left out only for being listed counts as found, the first time
-  that it comes up. A listed shape that isn't a puzzle, or has the wrong grade, is a miss.
-- With `--avoid`, a seed gives the same puzzles in the same order, less the listed ones.
+- Toward giving up, a puzzle that's left out only for being listed or a near copy counts as found,
+  the first time that it comes up. Any shape that isn't a puzzle, or has the wrong grade, is a miss.
+- Only a puzzle that's in the booklet keeps its near copies out. One that was itself left out
+  doesn't.
 - `make --bare` names a seed that it chose before it prints any shapes. If it can't write the seed,
   it prints none, and exits with 3. No other `make` that succeeds writes to standard error.
 - `--bare` prints a blank line after every shape, even the last.

@@ -45,12 +45,19 @@ writes `twins: seed N` to standard error. The default is one puzzle of 24 square
 `--squares` takes one size or several, with commas between them and no spaces. Each is an even
 number, at least 8. They make one booklet, in the order given, and `--count` is the number for each,
 so growing.txt has twelve puzzles. Each size brings the puzzles that it gives alone, with the same
-seed, grade, count and lists. But a size that's given again, as in `16,24,16`, brings the seed's
-next puzzles of that size, so that none is printed twice.
+seed, grade and lists, less any near copies. But a size that's given again, as in `16,24,16`, brings
+the seed's next puzzles of that size, so that none is printed twice.
+
+Two puzzles of different sizes are near copies if the smaller has at least three quarters of the
+larger's squares, and can be slid, turned or flipped so that its pieces lie one inside each of the
+larger's pieces. Solving one would give the other away. So `make` leaves out a near copy of any
+puzzle that's already in the booklet, and the seed's next one takes its place. Near copies of
+avoided shapes are allowed, and `book` accepts near copies.
 
 If `make` can't find enough puzzles, it prints none. It says how many it found, and with which seed,
 so the same options with that `--seed` and that `--count` print them. With several sizes, it names
-the first that falls short and counts only its puzzles, so a later one may need a lower count.
+the first that falls short and counts only its puzzles, so a later one may need a lower count. A
+lower count can also change which puzzles are left out as near copies.
 
 Each puzzle has one solution, no holes and no obvious cut. A cut is obvious if:
 - the shape is symmetric,
@@ -108,7 +115,8 @@ Each avoided list needs its own `--avoid`, and a book's own lists come before th
 refuses a file or `-` after one, so `--avoid pub-*.txt` can't put a published list in the book.
 
 A seed gives the same puzzles in the same order, less the listed ones, and the next ones fill the
-count. So to make a run again, you need its lists as they were.
+count. With several sizes, that can change which are left out as near copies. So to make a run
+again, you need its lists as they were.
 
 ## Grades
 Once you know the movement that carries one piece onto the other, the squares follow, so the
@@ -130,6 +138,10 @@ Avoiding 50,000 shapes of 24 squares adds about two seconds and 120 MB. But if t
 seed that you give, `make` has to find them all again before it reaches new ones, which takes as long as
 it did the first time: about 12 seconds for 10,000, and minutes for 40,000. So use a new seed.
 A size that's given again has to find its earlier puzzles again in the same way.
+
+A hundred puzzles each of 24, 26 and 28 squares take under a second, and a thousand each take about
+twelve. Small sizes that are close have many near copies, so a hundred each of 14, 16 and 18 take
+about five.
 
 ## What's proved
 The rules below hold for every shape and seed. They all rely on four things that are only tested:
@@ -164,12 +176,13 @@ proved to be enough:
 - Every puzzle has exactly one solution, is in one part and has no holes.
 - Its cut isn't obvious by any of the five rules above, and no other cut is refused as obvious.
 - No puzzle is the same as another in the run, or as an avoided shape, however it's slid, turned or
-  flipped. But it may be another puzzle with a few squares added.
+  flipped.
+- No two puzzles in the run are near copies, and no other pair is taken for near copies.
 - Unless `make` gives up, it has the full count of every size, in the order given.
 - If you ask for a grade, every puzzle has it.
 
-That `make` finds any puzzles, that it drops no good one, that each size brings what it gives alone,
-and when and at which size it gives up are only tested.
+That `make` finds any puzzles, that it drops no good one, that each size brings what it gives alone
+less its near copies, and when and at which size it gives up are only tested.
 
 **Books.**
 - A book that's accepted has a puzzle for each shape that was read, the same way up, and no other.
@@ -194,8 +207,9 @@ Many tests compare the program with a slow model, in src/model.tests, that share
 - **Made puzzles:** their one solution at up to 24 squares, and holes, obvious cuts and repeats at
   up to 100. At 12 and 16 squares, `make` keeps just the shapes that the model does, and with a
   lower limit in place of its 5,000 misses, it gives up at exactly the same try.
-- **Several sizes.** A run is compared with a run of each size alone, for up to fifty sizes. A size
-  that's given again carries on with the model's next puzzles.
+- **Several sizes.** A run is compared with a run of each size alone, less the puzzles that the
+  model calls near copies. A near copy counts as found toward giving up. A size that's given again
+  carries on with the model's next puzzles.
 - **Avoided lists.** At 12 and 16 squares, a list takes out just its own puzzles, and `make` gives
   up at the same try as without it.
 - **Books.** 200 books of small shapes, picked and turned at random, get the model's verdicts.

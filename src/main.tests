@@ -683,9 +683,10 @@ test "the grade and the lists apply to every size" with scenarios {
 
 test "one chosen seed makes every size, and is named once" with scenarios {
   with_tool(() => {
-    run = run_command("make --squares 16,24,30 --count 2 --bare")
+    // These sizes are too far apart to have near copies.
+    run = run_command("make --squares 16,24,34 --count 2 --bare")
     seed = number_after("seed ", run.stderr)
-    alone = [16, 24, 30].map(
+    alone = [16, 24, 34].map(
       size => run_command("make --squares {size} --count 2 --seed {seed} --bare").stdout
     )
     expect run == CommandResult { stdout: alone.join(""), stderr: "twins: seed {seed}\n" }
@@ -1192,6 +1193,14 @@ test "make leaves out a near copy that's smaller than the earlier puzzle" with s
 
   with_tool(() => {
     expect run_command("make --squares 32,24,22 --seed 8 --bare") == expected
+  })
+}
+
+test "make keeps a near copy of a puzzle that it left out for being listed" with scenarios {
+  with_tool(() => {
+    write_file("old.txt", run_command("make --squares 26 --seed 2 --bare").stdout)
+    booklet = run_command("make --squares 26,28 --seed 2 --bare --avoid old.txt").stdout
+    expect booklet.ends_with("\n\n" + run_command("make --squares 28 --seed 2 --bare").stdout)
   })
 }
 

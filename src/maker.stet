@@ -7,7 +7,7 @@ import ./grading { Grade }
 import ./grid { Square }
 import ./grower
 import ./movement { Movement }
-import ./near_copy { are_near_copies }
+import ./near_copy { are_near_copies, is_near_copy }
 import ./obvious { Giveaway }
 import ./shape { Shape }
 import ./solver
@@ -115,8 +115,8 @@ pub const patience = 5000
 // The first size that fell short, and how many puzzles it had.
 pub data GaveUp { size: Int, made: Int }
 
-// Returns `count` puzzles for each size in turn, none of which is another one or an avoided shape,
-// even turned or flipped. With no grade, any will do.
+// Returns `count` puzzles for each size in turn, none of which is another one, a near copy of one
+// or an avoided shape, even turned or flipped. With no grade, any will do.
 pub fn make(
   seed: Int,
   sizes: [SquareCount],
@@ -148,7 +148,7 @@ pub fn make(
     invariant puzzles.size == done * max(count, 0)
     invariant identical(listed.shapes, avoided + puzzles.map(puzzle => puzzle.shape))
 
-    found = search(seed, size, grade, count, listed, max_misses)
+    found = search(seed, size, grade, count, listed, puzzles, max_misses)
 
     // Each search starts from the seed, so a size that's given again would find the same puzzles.
     spec earlier = listed.shapes
@@ -164,13 +164,15 @@ pub fn make(
   puzzles
 }
 
-// Returns the seed's first `count` puzzles of one size that aren't listed.
+// Returns the seed's first `count` puzzles of one size that aren't listed, and aren't near copies
+// of any that the booklet has so far.
 fn search(
   seed: Int,
   size: SquareCount,
   grade: Grade?,
   count: Int,
   listed: Catalog,
+  booklet: [Puzzle],
   max_misses: Int,
 ) -> List<Puzzle> {
   claim if succeeds {
@@ -179,6 +181,12 @@ fn search(
 
   claim if succeeds {
     has_no_repeats(result) and are_unlisted(result, listed.shapes)
+  }
+
+  claim if succeeds {
+    every puzzle in result {
+      every earlier in booklet { not are_near_copies(puzzle, earlier) }
+    }
   }
 
   var rng = random.new(seed), puzzles = List<Puzzle>(), tried = Catalog(), misses = 0
@@ -195,9 +203,11 @@ fn search(
     tried.add(shape)
     puzzle = Puzzle.of(shape, grade) else continue
 
-    // A listed puzzle counts as found, so that a long list never ends the search early.
+    // A puzzle that's left out here counts as found, so that a long list or booklet never ends the
+    // search early.
     misses = 0
-    if not listed.has(shape) { puzzles.push(puzzle) }
+    if listed.has(shape) or booklet.any(earlier => is_near_copy(puzzle, earlier)) { continue }
+    puzzles.push(puzzle)
   }
 
   puzzles

@@ -172,20 +172,24 @@ test "giving up says how many were found: two of 8 squares, and none of 10" {
 
 fn drawings_of(puzzles: [Puzzle]) -> List<Text> { puzzles.map(puzzle => puzzle.shape.drawing()) }
 
-test "each size brings the puzzles that it gives alone, in the order given" {
+test "each size brings the puzzles that it gives alone, less near copies, in the order given" {
   sizes: List<SquareCount> = each([20, 24, 30], [30, 20, 24], [24, 22])
   (seed, count) = each((7, 1), (-5, 3))
   grade: Grade? = each(none, :medium)
   avoided = make(seed, [24], grade, each(0, 2)).map(puzzle => puzzle.shape.turned(:clockwise))
   expect drawings_of(make(seed, sizes, grade, count, avoided))
-    == sizes.flat_map(size => drawings_of(make(seed, [size], grade, count, avoided)))
+    == booklet_by_model(seed, sizes, grade, count, avoided)
 }
 
 test "by the model, a size that's given again carries on with the seed's next puzzles" {
   seed = each(1, 2)
   small = puzzles_by_model(seed, 12, 9).map(((drawing, _)) => drawing)
-  large = puzzles_by_model(seed, 16, 3).map(((drawing, _)) => drawing)
-  expect drawings_of(make(seed, [12, 12, 16, 12], none, 3)) == small[..6] + large + small[6..]
+  large = puzzles_by_model(seed, 18, 3).map(((drawing, _)) => drawing)
+  expect drawings_of(make(seed, [12, 12, 18, 12], none, 3)) == small[..6] + large + small[6..]
+
+  // These sizes are close enough to have near copies.
+  expect drawings_of(make(seed, [12, 12, 16, 12], none, 3))
+    == booklet_by_model(seed, [12, 12, 16, 12], none, 3)
 }
 
 fn pieces_of(puzzle: Puzzle) -> model.Pieces {
@@ -236,10 +240,29 @@ test "a booklet leaves out just the model's near copies, whatever its sizes" {
   expect changed > 0
 }
 
+test "a near copy counts as found, so the search ends at the same try as without it" {
+  booklet = make(1, [14], none, 60)
+  earlier = booklet.map(puzzle => pieces_of(puzzle))
+  waits = puzzles_by_model(1, 16, 30).map(((_, tries)) => tries)
+  are_kept = make(1, [16], none, 30)
+    .map(puzzle => not earlier.any(other => model.are_near_copies(other, pieces_of(puzzle))))
+  count = are_kept.count(is_kept => is_kept)
+  expect 0 < count < 20
+
+  for wait in Set.of(waits) {
+    reached = waits.find_where(tries => tries >= wait) else panic("it's one of them")
+    made = search(1, 16, none, count, Catalog(), booklet, wait - 1).size catch gave_up {
+      gave_up.made
+    }
+
+    expect made == are_kept[..reached].count(is_kept => is_kept)
+  }
+}
+
 test "giving up is about the first size that falls short, and counts only its puzzles" {
   expect make(1, [16, 8, 10], none, 4) fails GaveUp { size: 8, made: 2 }
   expect make(1, [10, 8, 16], none, 4) fails GaveUp { size: 10, made: 0 }
-  expect make(1, [12, 16, 12], none, 20) fails GaveUp { size: 12, made: 5 }
+  expect make(1, [12, 18, 12], none, 20) fails GaveUp { size: 12, made: 5 }
   expect make(1, [8, 16, 8], none, 2) fails GaveUp { size: 8, made: 0 }
 }
 

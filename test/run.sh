@@ -139,13 +139,20 @@ echo "twins: damaged, line $(grep -c '' damaged): no solution, so the list may b
 (ulimit -t 60; expect_exit 1 book archive --avoid archive)
 [ "$(wc -l < err)" -eq 50150 ]
 
-# A booklet of fifty sizes has what each gives alone, and the long list still takes seconds.
-sizes=$(seq 16 2 114)
-for size in $sizes; do
+# Sizes that are too far apart for near copies have what each gives alone.
+for size in 16 24 34 46 62 84 114; do
   "$PROGRAM" make --squares "$size" --count 4 --seed 1 --bare --avoid published
 done > alone
-(
-  ulimit -t 20
-  expect_exit 0 make --squares "$(echo $sizes | tr ' ' ,)" --count 4 --seed 1 --bare --avoid archive
-)
+expect_exit 0 make --squares 16,24,34,46,62,84,114 --count 4 --seed 1 --bare --avoid published
 cmp out alone
+
+# A booklet of fifty sizes is full, and the long list still takes seconds.
+sizes=$(echo $(seq 16 2 114) | tr ' ' ,)
+"$PROGRAM" make --squares "$sizes" --count 4 --seed 1 --bare --avoid published > fifty
+[ "$(grep -c '^$' fifty)" = 200 ]
+(ulimit -t 20; expect_exit 0 make --squares "$sizes" --count 4 --seed 1 --bare --avoid archive)
+cmp out fifty
+
+# A hundred of each of three close sizes takes seconds.
+(ulimit -t 10; expect_exit 0 make --squares 24,26,28 --count 100 --seed 2)
+[ "$(grep -c ': unique, ' out)" = 300 ]
