@@ -745,6 +745,19 @@ test "a bad or empty size gets the same message, alone or among others" with sce
   })
 }
 
+fn bad_sizes() -> CommandResult {
+  refusal(
+    2,
+    "--squares takes even numbers, at least 8, with commas between them and no spaces (see --help)",
+  )
+}
+
+test "a space after a comma gets a message that says how to write the sizes" with scenarios {
+  with_tool(() => {
+    expect run_command("make --squares '16, 24' --seed 1") == bad_sizes()
+  })
+}
+
 test "a size may have a plus or zeros before it, and the last --squares is used" with scenarios {
   with_tool(() => {
     expect run_command("make --seed 1 --squares {each("+16", "016", "24,30 --squares 16")}")
