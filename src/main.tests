@@ -758,6 +758,29 @@ test "a space after a comma gets a message that says how to write the sizes" wit
   })
 }
 
+// Any two of these side by side, or with a comma between them, may or may not be a list of sizes.
+const size_scraps: List<Text> = [
+  "", "0", "6", "8", "15", "16", "+", "-", " ", ",", ".", "x", "é", "99999999999999999999",
+]
+
+test "--squares takes any good list, and has one message for everything else" with scenarios {
+  joint = each("", ",")
+  with_tool(() => {
+    for first in size_scraps {
+      for second in size_scraps {
+        value = "{first}{joint}{second}"
+        is_good = value.split(',').all(part => {
+          part.trim_prefix("+").parse_digits(10) is some(size) and size >= 8 and size % 2 == 0
+        })
+
+        // The list is read once the options are accepted, so no time goes on making puzzles.
+        expect run_command("make '--squares={value}' --avoid missing")
+          == if is_good { refusal(2, "\"missing\": no such file or folder") } else { bad_sizes() }
+      }
+    }
+  })
+}
+
 test "a size may have a plus or zeros before it, and the last --squares is used" with scenarios {
   with_tool(() => {
     expect run_command("make --seed 1 --squares {each("+16", "016", "24,30 --squares 16")}")
