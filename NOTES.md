@@ -27,10 +27,8 @@
 12. A `book` that succeeds has every shape that it was given, and no other.
 13. A list that can't be read is never taken for empty, and no list is ever written to.
 14. A `make` that succeeds has the full count for every size given, in that order.
-15. With one size, or none, `make` answers exactly as it did before it took several, even in its
-    messages. Only `--help` differs.
-16. Nothing is printed if an avoided list holds a shape with no solution.
-17. No run of `make` prints two puzzles that are near copies, as README.md defines them.
+15. Nothing is printed if an avoided list holds a shape with no solution.
+16. No run of `make` prints two puzzles that are near copies, as README.md defines them.
 
 ## Other rules
 - A guess is what README.md says it is, under Grades, and a piece may be flipped over.
@@ -51,7 +49,8 @@
 - `make` takes even sizes of 8 or more. It finds only two puzzles of 8 squares, and none of 10.
 - A size that's given again is made as if its earlier puzzles were in an avoided list. If it falls
   short, the message doesn't count those.
-- A bad or empty size among several gets the message that it would get alone.
+- Every bad value of `--squares`, alone or among several, gets the same message, which says how to
+  write a good one. If the next argument looks like an option, the value is missing, and not bad.
 - If `--squares` itself is given twice, the last one is used.
 - `make` counts a gap as a hole even if it's open at a corner.
 - `make` gives up after 5,000 tries in a row that bring no new puzzle, even if a few remain. The

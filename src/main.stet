@@ -9,7 +9,7 @@ import ./maker
 import ./report
 import ./shape { Shape }
 import ./shape_list { Entry }
-import ./size_list { Numbers, SizeList }
+import ./size_list { SizeList }
 import ./solver
 
 // Nothing is printed if an avoided list holds a shape with no solution.
@@ -28,8 +28,8 @@ type Command =
   | hint(file: cli.FileOrDash?, HintOptions)    // give hints for it, without the solution
 
 data MakeOptions {
-  // the size of each shape, or several with commas, as in 16,24,30 (24 by default)
-  squares: SizeList = Numbers { values: [24] },
+  // the size of each shape, or several with commas, as in 16,24,30
+  squares: SizeList = SizeList { sizes: [24] },
   count: PuzzleCount = 1,  // how many puzzles to make of each size
   grade: Grade?,           // keep only the puzzles of this grade
   seed: Int?,              // make the same puzzles again
@@ -142,7 +142,7 @@ fn make(options: MakeOptions) -> u8 {
   refuse_damage(listed)
   avoided = listed.map(entry => entry.shape)
   seed = options.seed else Random.below(1_000_000_000)
-  sizes = size_list.sizes(options.squares)
+  sizes = options.squares.sizes
   puzzles = maker.make(seed, sizes, options.grade, options.count, avoided) catch gave_up {
     wanted = options.count.with_noun("puzzle", "puzzles")
     of_size = if sizes.size > 1 { " of {gave_up.size} squares" } else { "" }

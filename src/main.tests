@@ -322,10 +322,16 @@ test "make prints no puzzles if it finds too few" with scenarios {
   })
 }
 
+fn bad_sizes() -> CommandResult {
+  refusal(
+    2,
+    "--squares takes even numbers, at least 8, with commas between them and no spaces (see --help)",
+  )
+}
+
 test "make refuses what it can't do" with scenarios {
   with_tool(() => {
-    expect run_command("make --squares {each(6, 25, -8)}")
-      == refusal(2, "--squares: must be an even number, at least 8 (see --help)")
+    expect run_command("make --squares {each(6, 25, -8)}") == bad_sizes()
     expect run_command("make --squares")
       == refusal(2, "--squares needs a value after it: N (see --help)")
     expect run_command("make --count 0") == refusal(2, "--count must be at least 1 (see --help)")
@@ -727,29 +733,13 @@ test "a run of several sizes that gives up names the seed that it chose" with sc
 }
 
 test "a bad or empty size gets the same message, alone or among others" with scenarios {
-  (size, message) = each(
-    ("15", "--squares: must be an even number, at least 8"),
-    ("6", "--squares: must be an even number, at least 8"),
-    ("-8", "--squares: must be an even number, at least 8"),
-    ("", "--squares has to be an integer"),
-    (" 24", "--squares has to be an integer"),
-    ("24.0", "--squares has to be an integer"),
-    ("-+24", "--squares has to be an integer"),
-    ("9223372036854775808", "--squares is out of range"),
-  )
+  size = each("15", "6", "-8", "", " 24", "24.0", "-+24", "9223372036854775808")
 
   // If 10 were tried before the bad size was seen, make would give up and exit with 1.
   sizes = each(size, "16,{size}", "16,24,{size}", "{size},16", "10,{size},16")
   with_tool(() => {
-    expect run_command("make '--squares={sizes}' --seed 1") == refusal(2, "{message} (see --help)")
+    expect run_command("make '--squares={sizes}' --seed 1") == bad_sizes()
   })
-}
-
-fn bad_sizes() -> CommandResult {
-  refusal(
-    2,
-    "--squares takes even numbers, at least 8, with commas between them and no spaces (see --help)",
-  )
 }
 
 test "a space after a comma gets a message that says how to write the sizes" with scenarios {
