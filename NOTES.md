@@ -1,9 +1,7 @@
 # Notes
 
 ## Open questions about the spec
-- **What should a size that's given twice bring, as in `--squares 16,24,16`?** The ticket says that
-  each size brings what it gives alone, but that would print the same puzzles twice, against rule
-  11. So the second 16 brings the seed's next puzzles of 16 squares. It could be refused instead.
+None.
 
 ## Rules that must always hold
 1. Each piece of a solution is connected through edges.
