@@ -135,13 +135,13 @@ half a second for 1,000 squares, and a minute for 10,000, most of which is gradi
 large shapes are easy or medium, so finding one of 1,000 squares takes about ten seconds.
 
 Avoiding 50,000 shapes of 24 squares adds about two seconds and 120 MB. But if they came from the
-seed that you give, `make` has to find them all again before it reaches new ones, which takes as long as
-it did the first time: about 12 seconds for 10,000, and minutes for 40,000. So use a new seed.
-A size that's given again has to find its earlier puzzles again in the same way.
+seed that you give, `make` has to find them all again before it reaches new ones, which takes as
+long as it did the first time: about 12 seconds for 10,000, and minutes for 40,000. So use a new
+seed. A size that's given again has to find its earlier puzzles again in the same way.
 
 A hundred puzzles each of 24, 26 and 28 squares take under a second, and a thousand each take about
 twelve. Small sizes that are close have many near copies, so a hundred each of 14, 16 and 18 take
-about five.
+about four.
 
 ## What's proved
 The rules below hold for every shape and seed. They all rely on four things that are only tested:
@@ -211,14 +211,16 @@ Many tests compare the program with a slow model, in src/model.tests, that share
   model calls near copies. A near copy counts as found toward giving up. A size that's given again
   carries on with the model's next puzzles.
 - **Avoided lists.** At 12 and 16 squares, a list takes out just its own puzzles, and `make` gives
-  up at the same try as without it.
+  up at the same try as without it. Lists that are damaged in five ways are refused at the first
+  shape that the model can't cut.
 - **Books.** 200 books of small shapes, picked and turned at random, get the model's verdicts.
 - **Obvious cuts.** Grown shapes of 14 to 30 squares get the same verdict all eight ways up, and
   whichever piece is called A.
 - **Guesses and grades,** on puzzles of 16 to 40 squares. The model shares the definition above, so
   nothing checks that people find a hard puzzle hard.
 - **What's printed.** Verdicts, instructions, hints of every kind and the walls of pictures are read
-  back and checked. Options, messages and exit codes are tested by example.
+  back and checked. Options, messages and exit codes are tested by example, and also on drawn orders
+  of `book`'s arguments, and on hundreds of good and bad values of `--squares`.
 - **Seeds.** Each kind of `make` run is made again from its options and what it printed.
 - **Time and memory.** The time to make a large puzzle of each grade or to avoid 50,000 shapes, and
   the memory to solve a long, thin shape, have to stay under a limit.
