@@ -57,7 +57,11 @@ pub fn parse(source: Str, text: Str) -> List<Entry> {
   var entries = List<Entry>(), start = 0
   for end in 0..lines.size + 1 {
     invariant 0 <= start <= end and (end > lines.size or start == 0 or is_blank(lines[start - 1]))
+
+    // The drawing that's being passed has no blank line in it so far.
     invariant every row in start..end { row < lines.size and not is_blank(lines[row]) }
+
+    // So each entry is one whole drawing.
     invariant every entry in entries { is_listed(entry.shape, lines) }
 
     // A drawing is read as soon as the line that ends it is reached.

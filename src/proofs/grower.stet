@@ -37,8 +37,10 @@ proof fn counting_leaves_nothing_out(shape: Shape, inside: List<Square>, outside
   }
 
   if inside.size + outside.size == (shape.height + 2) * (shape.width + 2) {
-    // No square is counted twice, and the shape has none that the count couldn't reach.
+    // No square is counted twice.
     prove (inside + outside).all_distinct(square => square)
+
+    // The shape has no square that the count couldn't reach.
     prove every square in shape.squares { is_near(shape, square) }
     prove every square: Square {
       if is_near(shape, square) { (inside + outside).has(square) }
