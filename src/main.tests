@@ -2,142 +2,35 @@
 import server/scenarios { CommandResult, run_command, write_file }
 import ./model
 
-fn with_tool(scene: fn()) {
+// Runs a scene on a machine that has the tool, and one file, named domino.
+pub fn with_tool(scene: fn()) {
   scenarios.run(main, autostart: false, files: [("domino", "##\n")], scene)
 }
 
-fn refusal(exit_code: u8, message: Str) -> CommandResult {
+// What a command gives if it stops with one message.
+pub fn refusal(exit_code: u8, message: Str) -> CommandResult {
   CommandResult { exit_code, stderr: "twins: {message}\n" }
 }
 
-test "a shape comes from a file or from standard input" with scenarios {
-  with_tool(() => {
-    from_file = run_command("solve domino")
-    expect from_file.exit_code == 0 and not from_file.stdout.is_empty()
-    expect run_command("solve", input: "##\n") == from_file
-    expect run_command("solve -", input: "##\n") == from_file
-  })
+// What a command gives if it succeeds and prints this text.
+pub fn lines(text: Str) -> CommandResult { CommandResult { stdout: "{text}\n" } }
+
+// Returns a list of these shapes, which are written with a space between their rows.
+pub fn list_of(shapes: [Str]) -> Text {
+  shapes.map(rows => rows.replace(" ", "\n") + "\n\n").join("")
 }
 
-test "input that isn't a shape is refused" with scenarios {
-  with_tool(() => {
-    expect run_command("solve missing") == refusal(2, "\"missing\": no such file or folder")
-    expect run_command("solve", input: "..\n")
-      == refusal(2, "the drawing has no squares: write # for each one")
-    expect run_command("solve", input: "##\n\n##\n")
-      == refusal(2, "line 3: a second shape begins here, but give one at a time")
-    expect run_command("solve", input: "##\n#é\n")
-      == refusal(2, "line 2, column 2: expected # for a square, or a period or a space for a gap")
-  })
+// What `--bare` prints for them.
+pub fn bare(shapes: [Str]) -> CommandResult { CommandResult { stdout: list_of(shapes) } }
+
+// Returns the number that comes right after some words.
+pub fn number_after(words: Str, text: Str) -> Int {
+  (_, some(rest)) = text.cut_text(words) else panic("the words weren't printed")
+  rest[..rest.skip(0, ascii_set("-0123456789"))].to_int() else panic("expected a number")
 }
 
-test "two shapes aren't solved as one, though the line between them has spaces" with scenarios {
-  with_tool(() => {
-    expect run_command(each("solve", "hint"), input: "  ###\n  .#.\n  \n  ###\n  .#.\n")
-      == refusal(2, "line 4: a second shape begins here, but give one at a time")
-  })
-}
-
-fn lines(text: Str) -> CommandResult { CommandResult { stdout: "{text}\n" } }
-
-const hook = "###\n###\n..#\n..#\n"
-
-test "a unique solution is drawn and described" with scenarios {
-  expected = """
-    Unique solution. Every possible movement was checked.
-    Grade: easy, 1 guess.
-
-    ┌───────────┐
-    │ A*  A   A │
-    │   ┌───────┤
-    │ A │ B   B*│
-    └───┴───┐   │
-            │ B │
-            │   │
-            │ B │
-            └───┘
-    Give A a quarter turn clockwise, and slide it so that A* lands on B*.
-    """
-  with_tool(() => { expect run_command("solve", input: hook) == lines(expected) })
-}
-
-test "several solutions are all shown" with scenarios {
-  expected = """
-    2 solutions. Every possible movement was checked.
-
-    ┌───┬───┐
-    │ A*│ B*│
-    │   │   │
-    │ A │ B │
-    └───┴───┘
-    Slide A so that A* lands on B*.
-
-    ┌───────┐
-    │ A*  A │
-    ├───────┤
-    │ B*  B │
-    └───────┘
-    Slide A so that A* lands on B*.
-    """
-  with_tool(() => {
-    expect run_command("solve", input: "##\n##") == lines(expected)
-  })
-}
-
-test "showing only one solution doesn't make it unique" with scenarios {
-  with_tool(() => {
-    shown = run_command("solve --max 1", input: "##\n##").stdout
-    expect shown.starts_with("More than 1 solution. Raise --max to see others.\n")
-    expect shown.count("lands on") == 1
-    expect run_command("solve --max 0") == refusal(2, "--max must be at least 1 (see --help)")
-  })
-}
-
-test "a shape that can't be cut exits with 1" with scenarios {
-  stdout = "No solution. Every possible movement was checked.\n"
-  with_tool(() => {
-    expect run_command("solve", input: "###\n.#.") == CommandResult { exit_code: 1, stdout }
-  })
-}
-
-test "each level adds a hint" with scenarios {
-  first = "Hint 1: One piece is a quarter turn from the other."
-  second = "Hint 2: The square at row 1, column 1 matches the one at row 2, column 3."
-  third = """
-    Hint 3: Each piece begins like this.
-    ┌───────────┐
-    │ A*  A   · │
-    │           │
-    │ ·   ·   B*│
-    └───────┐   │
-            │ B │
-            │   │
-            │ · │
-            └───┘
-    """
-  with_tool(() => {
-    expect run_command("hint", input: hook) == lines(first)
-    expect run_command("hint --level 2", input: hook) == lines("{first}\n{second}")
-    expect run_command("hint --level 3", input: hook) == lines("{first}\n{second}\n{third}")
-    expect run_command("hint --level 4", input: hook).exit_code == 2
-  })
-}
-
-test "a hint counts from the shape's own corner, whatever its margin" with scenarios {
-  with_tool(() => {
-    expect run_command("hint --level 3", input: "\n.....\n..###\n  ###\n....#\n    #.\n.\n")
-      == run_command("hint --level 3", input: hook)
-  })
-}
-
-test "hints need exactly one solution" with scenarios {
-  with_tool(() => {
-    expect run_command("hint", input: "###")
-      == refusal(1, "the shape has no solution, so there are no hints")
-    expect run_command("hint", input: "##\n##")
-      == refusal(1, "the shape has several solutions, and hints need it to have one")
-  })
-}
+// A small puzzle.
+pub const hook = "###\n###\n..#\n..#\n"
 
 test "a booklet agrees with what solve and hint say of its shapes" with scenarios {
   with_tool(() => {
@@ -187,12 +80,6 @@ test "a run that gives up names its seed" with scenarios {
   })
 }
 
-// Returns the number that comes right after some words.
-fn number_after(words: Str, text: Str) -> Int {
-  (_, some(rest)) = text.cut_text(words) else panic("the words weren't printed")
-  rest[..rest.skip(0, ascii_set("-0123456789"))].to_int() else panic("expected a number")
-}
-
 test "any run of make can be made again from its options and what it printed" with scenarios {
   // The last two give up, one with some puzzles found and one with none.
   (kind, count, exit_code) = each(
@@ -236,14 +123,6 @@ test "with no options, make gives one puzzle of 24 squares" with scenarios {
   })
 }
 
-// Returns a list of these shapes, which are written with a space between their rows.
-fn list_of(shapes: [Str]) -> Text {
-  shapes.map(rows => rows.replace(" ", "\n") + "\n\n").join("")
-}
-
-// What `--bare` prints for them.
-fn bare(shapes: [Str]) -> CommandResult { CommandResult { stdout: list_of(shapes) } }
-
 // These seeds first grow a cut that halves 6 of 6 rows, 7 of 7 columns, 6 of 6 rows (some with
 // gaps), and 5 of 7 rows.
 test "make passes over a shape whose cut halves its rows or its columns" with scenarios {
@@ -282,34 +161,6 @@ test "the README's booklet has no halved rows and no staircase, and is still ful
 
   with_tool(() => {
     expect run_command("make --count 12 --squares 30 --grade hard --seed 7 --bare") == expected
-  })
-}
-
-test "a shape whose cut halves its rows is still solved, graded and hinted at" with scenarios {
-  input = ".####.\n..####\n.####.\n.####.\n####..\n####..\n"
-  expected = """
-    Unique solution. Every possible movement was checked.
-    Grade: hard, 33 guesses.
-
-        ┌───────┬───────┐
-        │ A*  A │ B*  B │
-        └───┐   └───┐   └───┐
-            │ A   A │ B   B │
-        ┌───┘   ┌───┘   ┌───┘
-        │ A   A │ B   B │
-        │       │       │
-        │ A   A │ B   B │
-    ┌───┘   ┌───┘   ┌───┘
-    │ A   A │ B   B │
-    │       │       │
-    │ A   A │ B   B │
-    └───────┴───────┘
-    Slide A so that A* lands on B*.
-    """
-  with_tool(() => {
-    expect run_command("solve", input) == lines(expected)
-    expect run_command("hint", input)
-      == lines("Hint 1: One piece slides onto the other, without turning.")
   })
 }
 
