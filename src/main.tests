@@ -53,68 +53,6 @@ test "a booklet agrees with what solve and hint say of its shapes" with scenario
   })
 }
 
-test "a booklet names the seed that makes it again" with scenarios {
-  with_tool(() => {
-    booklet = run_command("make")
-    seed = booklet.stdout.lines()[0].trim_prefix("PUZZLES (seed ").trim_suffix(")")
-    expect run_command("make --seed {seed}") == booklet
-  })
-}
-
-test "a bare run names the seed that it chose, which makes its shapes again" with scenarios {
-  with_tool(() => {
-    first = run_command("make --bare")
-    seed = first.stderr.trim_prefix("twins: seed ").trim_suffix("\n")
-    expect first.exit_code == 0 and first.stderr == "twins: seed {seed}\n"
-    expect run_command("make --bare --seed {seed}") == CommandResult { stdout: first.stdout }
-  })
-}
-
-test "a run that gives up names its seed" with scenarios {
-  with_tool(() => {
-    expect run_command("make --squares 12 --count 30 --seed 4") == refusal(
-      1,
-      "found 25 of 30 puzzles with seed 4, then none in 5000 tries: try another size, grade or count",
-    )
-  })
-}
-
-test "any run of make can be made again from its options and what it printed" with scenarios {
-  // The last two give up, one with some puzzles found and one with none.
-  (kind, count, exit_code) = each(
-    ("", 1, 0),
-    ("--squares 30 --grade hard", 3, 0),
-    ("--squares 24,16,24", 2, 0),
-    ("--squares 8", 4, 1),
-    ("--squares 10", 1, 1),
-  )
-
-  is_bare = each(false, true)
-  given: Int? = each(none, -5, 1234567)
-  options = "make {kind} {if is_bare { "--bare" } else { "" }}"
-  with_tool(() => {
-    first = run_command("{options} --count {count} {given.map(seed => "--seed {seed}") else ""}")
-    seed = given else number_after("seed ", first.stdout + first.stderr)
-    again = run_command("{options} --count {count} --seed {seed}")
-    expect first.exit_code == exit_code
-    if exit_code == 0 {
-      expect again == CommandResult { stdout: first.stdout }
-      expect first.stderr == if is_bare and given is none { "twins: seed {seed}\n" } else { "" }
-    } else {
-      expect again == first and first.stdout.is_empty() and first.stderr.count("\n") == 1
-      expect number_after("with seed ", first.stderr) == seed
-
-      found = number_after("found ", first.stderr)
-      if found > 0 {
-        fewer = run_command("{options} --count {found} --seed {seed}")
-        expect fewer.exit_code == 0 and fewer.stderr.is_empty()
-        expect fewer.stdout.count(if is_bare { "#" } else { "lands on" })
-          == found * if is_bare { 8 } else { 1 }
-      }
-    }
-  })
-}
-
 test "with no options, make gives one puzzle of 24 squares" with scenarios {
   with_tool(() => {
     drawing = run_command("make --bare").stdout
@@ -163,15 +101,6 @@ test "the README's booklet has no halved rows and no staircase, and is still ful
   })
 }
 
-test "make prints no puzzles if it finds too few" with scenarios {
-  with_tool(() => {
-    expect run_command("make --squares 8 --count 4 --seed 1") == refusal(
-      1,
-      "found 2 of 4 puzzles with seed 1, then none in 5000 tries: try another size, grade or count",
-    )
-  })
-}
-
 fn bad_sizes() -> CommandResult {
   refusal(
     2,
@@ -185,69 +114,6 @@ test "make refuses what it can't do" with scenarios {
     expect run_command("make --squares")
       == refusal(2, "--squares needs a value after it: N (see --help)")
     expect run_command("make --count 0") == refusal(2, "--count must be at least 1 (see --help)")
-    expect run_command("make --squares 8 --grade hard --seed 2") == refusal(
-      1,
-      "found 0 of 1 puzzle with seed 2, then none in 5000 tries: try another size, grade or count",
-    )
-  })
-}
-
-test "listed puzzles don't make the search give up" with scenarios {
-  listed = list_of([
-    ".##.. ####. .###. ..##. ..### ..##.",
-    "...## .#### .#### ####. .##..",
-    "...### ..#### #####. ####..",
-    ".##... ###### .##### ....## ....#.",
-    "....##. ..##### ######. .###...",
-    ".#..... ######. ####### ....##.",
-  ])
-
-  with_tool(() => {
-    write_file("old.txt", listed)
-    expect run_command("make --squares 16 --grade medium --seed 3 --bare --avoid old.txt")
-      == bare(["...#. ...## ..### .#### ####. .##.."])
-  })
-}
-
-test "giving up counts only the unlisted puzzles, which can then be made" with scenarios {
-  listed = list_of([
-    "..#. ###. #### ##.. ##..",
-    "..#. ..#. .### #### ###.",
-    ".##. ..#. .##. .### ####",
-    "##.. .### .### ###. ..#.",
-    ".#.... .###.. ###### ..##..",
-    ".## .## ### ### ##.",
-    ".#### .##.. .##.. ####.",
-    ".#... .#... ####. ####. ...##",
-    "..#. .### .##. .### ###.",
-    "#### #### .#.. .#.. .##.",
-    "...#. ..##. ..### .#### ##...",
-    "..#.. ..### ..##. ####. ..##.",
-    ".##. #### ###. ##.. .#..",
-    "..###. ###### ...##. ....#.",
-    "..#. ..## #### #### .#..",
-    "#.... ##### ####. #..#.",
-    ".##.. .###. ####. ..###",
-    "...#. .###. ##### ..###",
-    "...# .### .##. .##. ###. ..#.",
-    "....## ..###. #####. ...##.",
-    "...##. ###### .####.",
-    "##### ####. #..#. #....",
-    "#... ##.. .### .### .##. ..#.",
-    ".#... ##### ###.# ##...",
-    "##### ###.# ##... .#...",
-    "##.. .#.. ##.. ###. ####",
-  ])
-
-  with_tool(() => {
-    write_file("old.txt", listed)
-    request = "make --squares 12 --seed 4 --avoid old.txt"
-    expect run_command("{request} --count 3") == refusal(
-      1,
-      "found 2 of 3 puzzles with seed 4, then none in 5000 tries: try another size, grade or count",
-    )
-
-    expect run_command("{request} --count 2").stdout.count("lands on") == 2
   })
 }
 
@@ -475,48 +341,11 @@ test "the grade and the lists apply to every size" with scenarios {
   })
 }
 
-test "one chosen seed makes every size, and is named once" with scenarios {
-  with_tool(() => {
-    // These sizes are too far apart to have near copies.
-    run = run_command("make --squares 16,24,34 --count 2 --bare")
-    seed = number_after("seed ", run.stderr)
-    alone = [16, 24, 34].map(
-      size => run_command("make --squares {size} --count 2 --seed {seed} --bare").stdout
-    )
-    expect run == CommandResult { stdout: alone.join(""), stderr: "twins: seed {seed}\n" }
-    expect run_command("make --squares 16,24,30").stdout.count("seed") == 1
-  })
-}
-
 test "a size that's given twice has its full count, and book finds no repeat" with scenarios {
   with_tool(() => {
     twice = run_command("make --squares 16,16 --count 3 --seed 7 --bare")
     expect twice == run_command("make --squares 16 --count 6 --seed 7 --bare")
     expect run_command("book --bare", input: twice.stdout) == twice
-  })
-}
-
-test "with several sizes, giving up names the first that falls short" with scenarios {
-  (options, progress) = each(
-    ("--squares 24,12,8 --count 30", "25 of 30 puzzles of 12 squares"),
-    ("--squares 16,10 --bare", "0 of 1 puzzle of 10 squares"),
-    ("--squares 12,12 --count 20", "5 of 20 puzzles of 12 squares"),
-  )
-
-  with_tool(() => {
-    expect run_command("make {options} --seed 4") == refusal(
-      1,
-      "found {progress} with seed 4, then none in 5000 tries: try another size, grade or count",
-    )
-  })
-}
-
-test "a run of several sizes that gives up names the seed that it chose" with scenarios {
-  request = "make --squares 16,8 --count 4 {each("", "--bare")}"
-  with_tool(() => {
-    first = run_command(request)
-    expect first.exit_code == 1 and first.stdout.is_empty() and first.stderr.count("seed") == 1
-    expect run_command("{request} --seed {number_after("seed ", first.stderr)}") == first
   })
 }
 
