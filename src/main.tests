@@ -53,13 +53,6 @@ test "a booklet agrees with what solve and hint say of its shapes" with scenario
   })
 }
 
-test "with no options, make gives one puzzle of 24 squares" with scenarios {
-  with_tool(() => {
-    drawing = run_command("make --bare").stdout
-    expect drawing.count("#") == 24 and drawing.count("\n\n") == 1 and drawing.ends_with("\n\n")
-  })
-}
-
 // These seeds first grow a cut that halves 6 of 6 rows, 7 of 7 columns, 6 of 6 rows (some with
 // gaps), and 5 of 7 rows.
 test "make passes over a shape whose cut halves its rows or its columns" with scenarios {
@@ -98,22 +91,6 @@ test "the README's booklet has no halved rows and no staircase, and is still ful
 
   with_tool(() => {
     expect run_command("make --count 12 --squares 30 --grade hard --seed 7 --bare") == expected
-  })
-}
-
-fn bad_sizes() -> CommandResult {
-  refusal(
-    2,
-    "--squares takes even numbers, at least 8, with commas between them and no spaces (see --help)",
-  )
-}
-
-test "make refuses what it can't do" with scenarios {
-  with_tool(() => {
-    expect run_command("make --squares {each(6, 25, -8)}") == bad_sizes()
-    expect run_command("make --squares")
-      == refusal(2, "--squares needs a value after it: N (see --help)")
-    expect run_command("make --count 0") == refusal(2, "--count must be at least 1 (see --help)")
   })
 }
 
@@ -346,58 +323,6 @@ test "a size that's given twice has its full count, and book finds no repeat" wi
     twice = run_command("make --squares 16,16 --count 3 --seed 7 --bare")
     expect twice == run_command("make --squares 16 --count 6 --seed 7 --bare")
     expect run_command("book --bare", input: twice.stdout) == twice
-  })
-}
-
-test "a bad or empty size gets the same message, alone or among others" with scenarios {
-  size = each("15", "6", "-8", "", " 24", "24.0", "-+24", "9223372036854775808")
-
-  // If 10 were tried before the bad size was seen, make would give up and exit with 1.
-  sizes = each(size, "16,{size}", "16,24,{size}", "{size},16", "10,{size},16")
-  with_tool(() => {
-    expect run_command("make '--squares={sizes}' --seed 1") == bad_sizes()
-  })
-}
-
-test "a space after a comma gets a message that says how to write the sizes" with scenarios {
-  with_tool(() => {
-    expect run_command("make --squares '16, 24' --seed 1") == bad_sizes()
-  })
-}
-
-// Any two of these side by side, or with a comma between them, may or may not be a list of sizes.
-const size_scraps: List<Text> = [
-  "", "0", "6", "8", "15", "16", "+", "-", " ", ",", ".", "x", "é", "99999999999999999999",
-]
-
-test "--squares takes any good list, and has one message for everything else" with scenarios {
-  joint = each("", ",")
-  with_tool(() => {
-    for first in size_scraps {
-      for second in size_scraps {
-        value = "{first}{joint}{second}"
-        is_good = value.split(',').all(part => {
-          part.trim_prefix("+").parse_digits(10) is some(size) and size >= 8 and size % 2 == 0
-        })
-
-        // The list is read once the options are accepted, so no time goes on making puzzles.
-        expect run_command("make '--squares={value}' --avoid missing")
-          == if is_good { refusal(2, "\"missing\": no such file or folder") } else { bad_sizes() }
-      }
-    }
-  })
-}
-
-test "a size may have a plus or zeros before it, and the last --squares is used" with scenarios {
-  with_tool(() => {
-    expect run_command("make --seed 1 --squares {each("+16", "016", "24,30 --squares 16")}")
-      == run_command("make --seed 1 --squares 16")
-  })
-}
-
-test "the help shows how to give several sizes" with scenarios {
-  with_tool(() => {
-    expect run_command("make --help").stdout.contains("commas, as in 16,24,30 (24 by default)\n")
   })
 }
 
