@@ -92,6 +92,30 @@ test "book names the first place of a shape that's published or repeated" with s
   })
 }
 
+test "a shape that's both published and repeated is named as published" with scenarios {
+  picks = list_of([
+    "#.... ##### ##### #...# ....#",
+    "##.. ###. ###. #### .#.. .#..",
+    "..##. ####. .#### ..### ..#..",
+    "####. .##.. .##.. .##.. .####",
+    "..#. ..#. #### .### .### ..##",
+  ])
+
+  published = list_of(["## ##", "..#### ###### ..###. ..#...", "##.. ###. ###. #### .#.. .#.."])
+
+  expected = """
+    twins: picks.txt, line 7: published at published.txt, line 4
+    twins: picks.txt, line 20: repeats picks.txt, line 1
+    twins: picks.txt, line 26: published at published.txt, line 4
+    """
+  with_tool(() => {
+    write_file("picks.txt", picks)
+    write_file("published.txt", published)
+    expect run_command("book picks.txt --avoid published.txt")
+      == CommandResult { exit_code: 1, stderr: "{expected}\n" }
+  })
+}
+
 test "a second list after one --avoid isn't put in the book" with scenarios {
   with_tool(() => {
     write_file("picks.txt", list_of([".##.. ####. ####. .#### .##.."]))

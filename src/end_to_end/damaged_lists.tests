@@ -42,6 +42,14 @@ test "every list is read before an avoided one is searched for damage" with scen
   })
 }
 
+test "a book with no shapes is reported ahead of damage" with scenarios {
+  with_tool(() => {
+    write_file("published.txt", "###\n")
+    expect run_command("book --avoid published.txt", input: "....\n\n")
+      == refusal(2, "there are no shapes for the book: write # for each square")
+  })
+}
+
 test "damage is reported ahead of a book's published and repeated shapes" with scenarios {
   with_tool(() => {
     write_file("a.txt", list_of(["..#. ###. #### ##.. ##..", "..##. ##### ..### ...##"]))

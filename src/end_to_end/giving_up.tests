@@ -21,6 +21,7 @@ test "with several sizes, giving up names the first that falls short" with scena
     ("--squares 24,12,8 --count 30", "25 of 30 puzzles of 12 squares"),
     ("--squares 16,10 --bare", "0 of 1 puzzle of 10 squares"),
     ("--squares 12,12 --count 20", "5 of 20 puzzles of 12 squares"),
+    ("--squares 12,12 --count 13", "12 of 13 puzzles of 12 squares"),
   )
 
   with_tool(() => {

@@ -32,11 +32,38 @@ test "a hint counts from the shape's own corner, whatever its margin" with scena
   })
 }
 
+test "hints pass over CR LF, and over blank rows and gaps around the shape" with scenarios {
+  input = "\r\n....\r\n  ####..\r\n  ..#...\r\n  ..##..\r\n  ..####\r\n  ..###.\r\n  ..#...\r\n  ..#...\r\n"
+  expected = """
+    Hint 1: One piece is a quarter turn from the other.
+    Hint 2: The square at row 1, column 1 matches the one at row 7, column 3.
+    Hint 3: Each piece begins like this.
+    ┌───────────────┐
+    │ A*  A   A   · │
+    └───────┐   ┌───┘
+            │ · │
+            │   └───┐
+            │ ·   · │
+            │       └───────┐
+            │ ·   ·   ·   · │
+            │           ┌───┘
+            │ B   ·   · │
+            │   ┌───────┘
+            │ B │
+            │   │
+            │ B*│
+            └───┘
+    """
+  with_tool(() => {
+    expect run_command("hint --level 3", input) == lines(expected)
+  })
+}
+
 test "hints need exactly one solution" with scenarios {
   with_tool(() => {
     expect run_command("hint", input: "###")
       == refusal(1, "the shape has no solution, so there are no hints")
-    expect run_command("hint", input: "##\n##")
+    expect run_command("hint", input: each("##\n##", ".#..\n.###\n###.\n..#.\n"))
       == refusal(1, "the shape has several solutions, and hints need it to have one")
   })
 }

@@ -48,6 +48,21 @@ test "a size that's given twice has its full count, and book finds no repeat" wi
   })
 }
 
+test "a size that's given again, after another, brings new puzzles" with scenarios {
+  expected = bare([
+    ".#.... .#.... ###### ..#### ..###. ....#.",
+    ".#.. ###. ###. #### ###. .#.. .#..",
+    "..##. ..##. ##### .#### .###. ..##.",
+    "...#. .###. .#### ##### ###.# #....",
+    ".####. ###### .##### .....#",
+    "..## ..## .### .### ###. ###.",
+  ])
+
+  with_tool(() => {
+    expect run_command("make --squares 16,18,16 --count 2 --seed 50 --bare") == expected
+  })
+}
+
 test "make leaves out a puzzle that's an earlier one with a square added to each piece"
     with scenarios {
   expected = bare([

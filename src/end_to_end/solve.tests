@@ -1,5 +1,5 @@
 // `twins solve`, and how it and `twins hint` read a shape.
-import server/scenarios { CommandResult, run_command }
+import server/scenarios { CommandResult, run_command, write_file }
 import ../main { hook, lines, refusal, with_tool }
 
 test "a shape comes from a file or from standard input" with scenarios {
@@ -72,6 +72,34 @@ test "several solutions are all shown" with scenarios {
   })
 }
 
+test "--max limits the solutions that are shown, here of a shape with a hole" with scenarios {
+  expected = """
+    More than 2 solutions. Raise --max to see others.
+
+    ┌───────────┐
+    │ A*  A   A │
+    │   ┌───┬───┤
+    │ A │   │ B │
+    ├───┴───┘   │
+    │ B   B   B*│
+    └───────────┘
+    Give A a half turn, and slide it so that A* lands on B*.
+
+    ┌───────────┐
+    │ A*  A   A │
+    ├───┬───┐   │
+    │ B │   │ A │
+    │   └───┴───┤
+    │ B   B   B*│
+    └───────────┘
+    Give A a half turn, and slide it so that A* lands on B*.
+    """
+  with_tool(() => {
+    write_file("ring.txt", "###\n#.#\n###\n")
+    expect run_command("solve ring.txt --max 2") == lines(expected)
+  })
+}
+
 test "showing only one solution doesn't make it unique" with scenarios {
   with_tool(() => {
     shown = run_command("solve --max 1", input: "##\n##").stdout
@@ -83,8 +111,9 @@ test "showing only one solution doesn't make it unique" with scenarios {
 
 test "a shape that can't be cut exits with 1" with scenarios {
   stdout = "No solution. Every possible movement was checked.\n"
+  input = each("###\n.#.", ".#..\n####\n.#..\n.##.\n")
   with_tool(() => {
-    expect run_command("solve", input: "###\n.#.") == CommandResult { exit_code: 1, stdout }
+    expect run_command("solve", input) == CommandResult { exit_code: 1, stdout }
   })
 }
 
