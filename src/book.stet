@@ -1,7 +1,7 @@
 // Makes a book from chosen shapes, if every one of them is fit to publish.
 import ./catalog { Catalog, are_same }
 import ./cut { Cut }
-import ./maker { Flaw, Puzzle, are_unlisted, has_no_repeats }
+import ./puzzle { Flaw, Puzzle, are_unlisted, fair_cut, has_no_repeats }
 import ./shape { Shape }
 import ./shape_list { Entry }
 
@@ -69,7 +69,7 @@ pub fn compile(entries: [Entry], avoided: [Entry]) -> List<Puzzle> {
 
 // Fails with the first reason that applies.
 fn fit_cut(shape: Shape, published: Entry?, repeated: Entry?) -> Cut {
-  cut = maker.fair_cut(shape) catch flaw { fail Reason.flawed(flaw) }
+  cut = fair_cut(shape) catch flaw { fail Reason.flawed(flaw) }
   if published is some(first) { fail Reason.published(first) }
   if repeated is some(first) { fail Reason.repeats(first) }
   cut

@@ -1,5 +1,6 @@
 import random
 import ./grower
+import ./maker
 import ./model { Place }
 import ./movement { Turn }
 import ./report

@@ -265,15 +265,3 @@ test "giving up is about the first size that falls short, and counts only its pu
   expect make(1, [12, 18, 12], none, 20) fails GaveUp { size: 12, made: 5 }
   expect make(1, [8, 16, 8], none, 2) fails GaveUp { size: 8, made: 0 }
 }
-
-test "a shape with several cuts, or an obvious one, isn't a puzzle" {
-  expect Puzzle.of(Shape.parse("####\n####")) is none
-  expect Puzzle.of(Shape.parse("####\n.##.")) is none
-  expect Puzzle.of(Shape.parse("###\n###\n..#\n..#")) is not none
-}
-
-test "a shape that isn't a puzzle is refused with its first flaw" {
-  expect fair_cut(Shape.parse("###")) fails :no_solution
-  expect fair_cut(Shape.parse("##\n##")) fails :several_solutions
-  expect fair_cut(Shape.parse("####\n.##.")) fails :obvious_cut(:symmetric_shape)
-}

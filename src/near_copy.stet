@@ -1,7 +1,7 @@
 // Two puzzles of different sizes are near copies if solving one would give the other away.
 import ./grid { Square }
-import ./maker { Puzzle }
 import ./movement { Movement, Turn }
+import ./puzzle { Puzzle }
 import ./shape { Shape, fits_frame }
 
 part proofs/near_copy

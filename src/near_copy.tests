@@ -1,5 +1,6 @@
 import ./maker
 import ./model
+import ./puzzle { fair_cut }
 
 fn pieces_of(puzzle: Puzzle) -> model.Pieces {
   first = puzzle.cut.piece.squares.map(square => (square.row, square.column))
@@ -8,7 +9,7 @@ fn pieces_of(puzzle: Puzzle) -> model.Pieces {
 
 fn turned(puzzle: Puzzle, turn: Turn) -> Puzzle {
   shape = puzzle.shape.turned(turn)
-  Puzzle(shape, maker.fair_cut(shape))
+  Puzzle(shape, fair_cut(shape))
 }
 
 test "the model finds the same near copies, any way up, and whichever is given first" {

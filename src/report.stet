@@ -3,10 +3,10 @@ import ./book { Unfit }
 import ./cut { Cut }
 import ./grading
 import ./hints
-import ./maker { Puzzle }
 import ./movement { Turn }
 import ./obvious { Giveaway }
 import ./picture
+import ./puzzle { Puzzle }
 import ./shape { Shape }
 import ./solver { Solutions }
 
