@@ -1,7 +1,7 @@
 // Makes a book from chosen shapes, if every one of them is fit to publish.
 import ./catalog { Catalog, are_same }
 import ./cut { Cut }
-import ./puzzle { Flaw, Puzzle, are_unlisted, fair_cut, has_no_repeats }
+import ./puzzle { Flaw, Puzzle, fair_cut, has_no_repeats, has_none_of }
 import ./shape { Shape }
 import ./shape_list { Entry }
 
@@ -33,7 +33,7 @@ pub fn compile(entries: [Entry], avoided: [Entry]) -> List<Puzzle> {
   }
 
   claim if succeeds {
-    has_no_repeats(result) and are_unlisted(result, avoided.map(entry => entry.shape))
+    has_no_repeats(result) and has_none_of(result, avoided.map(entry => entry.shape))
   }
 
   // A book is only refused for reasons that are true.
@@ -41,7 +41,7 @@ pub fn compile(entries: [Entry], avoided: [Entry]) -> List<Puzzle> {
     refusal.unfit.size > 0 and every unfit in refusal.unfit { unfit.is_justified(entries, avoided) }
   }
 
-  listed = Catalog.of(avoided.map(entry => entry.shape))
+  avoided_shapes = Catalog.of(avoided.map(entry => entry.shape))
   var earlier = Catalog(), puzzles = List<Puzzle>(), unfit = List<Unfit>()
   for at, entry in entries {
     invariant earlier.shapes.size == at
@@ -51,7 +51,7 @@ pub fn compile(entries: [Entry], avoided: [Entry]) -> List<Puzzle> {
         and every i, puzzle in puzzles { identical(puzzle.shape, entries[i].shape) }
     }
 
-    published = listed.find(entry.shape).map(first => avoided[first])
+    published = avoided_shapes.find(entry.shape).map(first => avoided[first])
     repeated = earlier.find(entry.shape).map(first => entries[first])
     earlier.add(entry.shape)
     cut = fit_cut(entry.shape, published, repeated) catch reason {

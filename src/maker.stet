@@ -4,7 +4,7 @@ import ./catalog { Catalog }
 import ./grading { Grade }
 import ./grower
 import ./near_copy { are_near_copies, is_near_copy }
-import ./puzzle { Puzzle, are_unlisted, has_no_repeats }
+import ./puzzle { Puzzle, has_no_repeats, has_none_of }
 import ./shape { Shape }
 
 // Every cut of a smaller shape is obvious.
@@ -41,37 +41,28 @@ pub fn make(
   avoided: [Shape] = [],
   max_misses: Int = patience,
 ) -> List<Puzzle> {
-  // They're what was asked for.
   claim if succeeds {
-    result.size == sizes.size * max(count, 0) and every at, puzzle in result {
-      puzzle.shape.squares.size == sizes[at / count]
-        and puzzle.guesses == grading.count_guesses(puzzle.shape)
-        and (grade is none or grade == grading.grade_for(puzzle.guesses))
-    }
+    result.size == sizes.size * max(count, 0)
+      and every at, puzzle in result { is_as_asked(puzzle, sizes[at / count], grade) }
   }
 
-  claim if succeeds {
-    every puzzle in result {
-      grower.is_in_one_part(puzzle.shape) and grower.has_no_holes(puzzle.shape)
-    }
-  }
-
-  claim if succeeds { has_no_repeats(result) and are_unlisted(result, avoided) }
+  claim if succeeds { has_no_repeats(result) and has_none_of(result, avoided) }
   claim if succeeds { has_no_near_copies(result) }
 
-  var listed = Catalog.of(avoided), puzzles = List<Puzzle>()
+  // The excluded shapes are the avoided ones, and then those of the puzzles so far.
+  var excluded = Catalog.of(avoided), puzzles = List<Puzzle>()
   for done, size in sizes {
     invariant puzzles.size == done * max(count, 0)
-    invariant identical(listed.shapes, avoided + puzzles.map(puzzle => puzzle.shape))
+    invariant identical(excluded.shapes, avoided + puzzles.map(puzzle => puzzle.shape))
 
-    found = search(seed, size, grade, count, listed, puzzles, max_misses)
+    found = search(seed, size, grade, count, excluded, puzzles, max_misses)
 
     // Each search starts from the seed, so a size that's given again would find the same puzzles.
-    spec earlier = listed.shapes
+    spec earlier = excluded.shapes
     for at, puzzle in found {
-      invariant identical(listed.shapes, earlier + found[..at].map(each => each.shape))
+      invariant identical(excluded.shapes, earlier + found[..at].map(each => each.shape))
 
-      listed.add(puzzle.shape)
+      excluded.add(puzzle.shape)
     }
 
     puzzles.append(found)
@@ -80,14 +71,14 @@ pub fn make(
   puzzles
 }
 
-// Returns the seed's first `count` puzzles of one size that aren't listed, and aren't near copies
+// Returns the seed's first `count` puzzles of one size that aren't excluded, and aren't near copies
 // of any that the booklet has so far.
 fn search(
   seed: Int,
   size: SquareCount,
   grade: Grade?,
   count: Int,
-  listed: Catalog,
+  excluded: Catalog,
   booklet: [Puzzle],
   max_misses: Int,
 ) -> List<Puzzle> {
@@ -96,7 +87,7 @@ fn search(
   }
 
   claim if succeeds {
-    has_no_repeats(result) and are_unlisted(result, listed.shapes)
+    has_no_repeats(result) and has_none_of(result, excluded.shapes)
   }
 
   claim if succeeds {
@@ -124,7 +115,7 @@ fn search(
     // A puzzle that's left out here counts as found, so that a long list or booklet never ends the
     // search early.
     misses = 0
-    if listed.has(shape) or booklet.any(earlier => is_near_copy(puzzle, earlier)) { continue }
+    if excluded.has(shape) or booklet.any(earlier => is_near_copy(puzzle, earlier)) { continue }
     puzzles.push(puzzle)
   }
 

@@ -81,8 +81,8 @@ pub spec fn has_no_repeats(puzzles: [Puzzle]) -> Bool {
   }
 }
 
-pub spec fn are_unlisted(puzzles: [Puzzle], avoided: [Shape]) -> Bool {
+pub spec fn has_none_of(puzzles: [Puzzle], shapes: [Shape]) -> Bool {
   every puzzle in puzzles {
-    every listed in avoided { not are_same(puzzle.shape, listed) }
+    every shape in shapes { not are_same(puzzle.shape, shape) }
   }
 }
