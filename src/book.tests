@@ -1,5 +1,6 @@
 import random
 import ./grower
+import ./helpers { drawings_of }
 import ./maker
 import ./model { Place }
 import ./movement { Turn }
@@ -79,8 +80,7 @@ test "a book is accepted or refused just as the model says, whichever way up its
 
     outcomes.add("accepted")
     expect expected.is_empty()
-    expect puzzles.map(puzzle => puzzle.shape.drawing())
-      == entries.map(entry => entry.shape.drawing())
+    expect drawings_of(puzzles) == entries.map(entry => entry.shape.drawing())
   }
 
   expect outcomes.keys().sorted() == [
@@ -107,5 +107,5 @@ test "sorting puts the fewest guesses first, and ties keep their order" {
     }
   }
 
-  expect puzzles.map(puzzle => puzzle.shape.drawing()) == expected
+  expect drawings_of(puzzles) == expected
 }

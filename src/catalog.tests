@@ -1,3 +1,4 @@
+import ./helpers { shape_of }
 import ./model { Place }
 
 const hook = "###\n###\n..#\n..#"
@@ -22,8 +23,7 @@ test "the catalog finds the same shapes as the model" (
   var catalog = Catalog(), earlier = List<List<Place>>()
   for (a, b, c, d, e, f) in drawn {
     places: List<Place> = Set.of([(a, b), (c, d), (e, f)]).map(((row, column)) => (row, column))
-    shape =
-      Shape.of(places.map(((row, column)) => Square { row, column })) else panic("it has some")
+    shape = shape_of(places)
     expected = earlier.find_where(other => model.have_same_shape(other, places))
     expect catalog.find(shape) == expected and catalog.has(shape) == (expected is not none)
     catalog.add(shape)

@@ -1,16 +1,13 @@
+import ./helpers { drawings_of, piece_of, pieces_of }
 import ./model { Place }
 import ./movement { Turn }
-
-fn piece_of(puzzle: Puzzle) -> List<Place> {
-  puzzle.cut.piece.squares.map(square => (square.row, square.column)).sorted()
-}
 
 test "by the model, each puzzle is new and has one solution, which isn't obvious" {
   size = each(12, 14, 16)
   var earlier = List<List<Place>>()
   for puzzle in make(each(1, 2), [size], none, 25) {
     places = model.places_in(puzzle.shape.drawing())
-    first = piece_of(puzzle)
+    first = piece_of(puzzle.cut)
     expect places.size == size and model.is_in_one_piece(places)
     expect model.all_solutions(places) == [first]
 
@@ -39,7 +36,7 @@ test "by the model, a puzzle of ordinary size is solid and new, and its cut isn'
   var earlier = Set<List<Place>>()
   for puzzle in puzzles {
     places = model.places_in(puzzle.shape.drawing())
-    first = piece_of(puzzle)
+    first = piece_of(puzzle.cut)
     expect places.size == size and model.is_in_one_piece(places) and not model.has_hole(places)
     expect model.are_twins(first, places.filter(place => not first.has(place)))
     expect not model.is_obvious(places, first)
@@ -51,7 +48,7 @@ test "by the model, a puzzle of ordinary size is solid and new, and its cut isn'
 test "by the model, a puzzle of the default size has one solution" {
   for puzzle in make(4, [24], each(Grade.all), 5) {
     places = model.places_in(puzzle.shape.drawing())
-    expect model.solutions_by_growing(places) == [piece_of(puzzle)]
+    expect model.solutions_by_growing(places) == [piece_of(puzzle.cut)]
   }
 }
 
@@ -66,12 +63,11 @@ test "asking for a grade drops the puzzles of other grades, and no others" {
   (size, grade) = (each(24, 36), each(Grade.all))
   expected = make(1, [size], none, 100).filter(puzzle => grading.grade_for(puzzle.guesses) == grade)
   expect not expected.is_empty()
-  expect make(1, [size], grade, expected.size).map(puzzle => puzzle.shape.drawing())
-    == expected.map(puzzle => puzzle.shape.drawing())
+  expect drawings_of(make(1, [size], grade, expected.size)) == drawings_of(expected)
 }
 
 test "a seed repeats its puzzles, and another seed doesn't" {
-  drawings = [7, 7, 8].map(seed => make(seed, [24], none, 2).map(puzzle => puzzle.shape.drawing()))
+  drawings = [7, 7, 8].map(seed => drawings_of(make(seed, [24], none, 2)))
   expect drawings[0] == drawings[1] and drawings[0] != drawings[2]
 }
 
@@ -105,7 +101,7 @@ test "every good shape is kept, and only misses in a row end the search" {
   waits = expected.map(((_, tries)) => tries)
   longest = waits.max() else panic("it found some")
   expect waits.sum() > longest
-  expect make(seed, [size], none, 20, max_misses: longest).map(puzzle => puzzle.shape.drawing())
+  expect drawings_of(make(seed, [size], none, 20, max_misses: longest))
     == expected.map(((drawing, _)) => drawing)
 
   // With one try too few for some puzzle, it stops at the first that takes so long.
@@ -134,8 +130,7 @@ test "a list takes out just its puzzles, and the search ends at the same try as 
   }
 
   longest = waits.max() else panic("it found some")
-  expect make(seed, [size], none, kept.size, avoided, longest).map(puzzle => puzzle.shape.drawing())
-    == kept
+  expect drawings_of(make(seed, [size], none, kept.size, avoided, longest)) == kept
 
   for wait in Set.of(waits) {
     reached = waits.find_where(tries => tries >= wait) else panic("it's one of them")
@@ -161,16 +156,13 @@ test "a listed puzzle of another grade is still a miss" {
 test "a search may take over 5,000 tries in all" {
   expected = puzzles_by_model(7, 12, 25)
   expect expected.sum(((_, tries)) => tries) > 5000
-  expect make(7, [12], none, 25).map(puzzle => puzzle.shape.drawing())
-    == expected.map(((drawing, _)) => drawing)
+  expect drawings_of(make(7, [12], none, 25)) == expected.map(((drawing, _)) => drawing)
 }
 
 test "giving up says how many were found: two of 8 squares, and none of 10" {
   expect make(1, [8], none, 4) fails GaveUp { size: 8, made: 2 }
   expect make(1, [10], none, 1) fails GaveUp { size: 10, made: 0 }
 }
-
-fn drawings_of(puzzles: [Puzzle]) -> List<Text> { puzzles.map(puzzle => puzzle.shape.drawing()) }
 
 test "each size brings the puzzles that it gives alone, less near copies, in the order given" {
   sizes: List<SquareCount> = each([20, 24, 30], [30, 20, 24], [24, 22])
@@ -190,10 +182,6 @@ test "by the model, a size that's given again carries on with the seed's next pu
   // These sizes are close enough to have near copies.
   expect drawings_of(make(seed, [12, 12, 16, 12], none, 3))
     == booklet_by_model(seed, [12, 12, 16, 12], none, 3)
-}
-
-fn pieces_of(puzzle: Puzzle) -> model.Pieces {
-  model.pieces(model.places_in(puzzle.shape.drawing()), piece_of(puzzle))
 }
 
 // Takes each size's puzzles from a run of that size alone, and passes over any that the booklet

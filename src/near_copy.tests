@@ -1,11 +1,7 @@
+import ./helpers { pieces_of }
 import ./maker
 import ./model
 import ./puzzle { fair_cut }
-
-fn pieces_of(puzzle: Puzzle) -> model.Pieces {
-  first = puzzle.cut.piece.squares.map(square => (square.row, square.column))
-  model.pieces(model.places_in(puzzle.shape.drawing()), first)
-}
 
 fn turned(puzzle: Puzzle, turn: Turn) -> Puzzle {
   shape = puzzle.shape.turned(turn)

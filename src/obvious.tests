@@ -1,5 +1,6 @@
 import random
 import ./grower
+import ./helpers { piece_of }
 import ./model
 import ./piece { Piece }
 import ./solver
@@ -84,7 +85,7 @@ test "the model finds the same cuts obvious, at ordinary sizes" {
     shape = grower.grow_shape(edit rng, size) else continue
     cut = solver.solve(shape, 1).unique() else continue
     places = model.places_in(shape.drawing())
-    first = cut.piece.squares.map(square => (square.row, square.column))
+    first = piece_of(cut)
     verdict = giveaway(shape, cut)
     expect (verdict is not none) == model.is_obvious(places, first)
 
@@ -103,7 +104,7 @@ test "a cut is judged as the model judges it, any way up, and whichever piece is
     grown = grower.grow_shape(edit rng, size) else continue
     cut = solver.solve(grown, 1).unique() else continue
     places = model.places_in(grown.drawing())
-    first = cut.piece.squares.map(square => (square.row, square.column))
+    first = piece_of(cut)
     expected = model.is_obvious(places, first)
     for turn in Turn.all {
       shape = grown.turned(turn)

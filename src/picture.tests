@@ -1,5 +1,6 @@
 import random
 import ./grower
+import ./helpers { piece_of }
 import ./model { Place }
 import ./solver
 
@@ -56,7 +57,7 @@ test "the walls are the outline and the cut, and a puzzle or a hint shows only t
     cuts = solver.solve(shape, 4).cuts
     expect not cuts.is_empty()
     for cut in cuts {
-      first = cut.piece.squares.map(square => (square.row, square.column))
+      first = piece_of(cut)
       check_picture(of_cut(shape, cut), [first, places.filter(place => not first.has(place))])
       check_picture(of_beginning(shape, [shape.anchor()], [cut.movement.apply(shape.anchor())]), [
         places,

@@ -1,7 +1,7 @@
 import random
 import tasks
-import ./grid { Square }
 import ./grower
+import ./helpers { piece_of, shape_of }
 import ./model { Place }
 import ./solver
 
@@ -71,10 +71,6 @@ fn small_shapes() -> Set<List<Place>> {
   shapes
 }
 
-fn shape_of(places: [Place]) -> Shape {
-  Shape.of(places.map(((row, column)) => Square { row, column })) else panic("it has no squares")
-}
-
 test "the printed verdict has the model's count, and only a unique solution is graded" {
   limit = each(1, 2, 10)
   for places in small_shapes() {
@@ -99,7 +95,7 @@ test "a slide is described before a rotation, and a rotation before a flip" {
   for places in small_shapes() {
     shape = shape_of(places)
     for cut in solver.solve(shape, 100).cuts {
-      first = cut.piece.squares.map(square => (square.row, square.column))
+      first = piece_of(cut)
       second = model.in_corner(places.filter(place => not first.has(place)))
 
       // The model lists each rotation and then its mirror image, and the seventh is unturned.

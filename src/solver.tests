@@ -1,14 +1,7 @@
 import random
 import ./grid { Square }
+import ./helpers { piece_of, places_of, shape_of }
 import ./model { Place }
-
-fn shape_of(places: [Place]) -> Shape {
-  Shape.of(places.map(((row, column)) => Square { row, column })) else panic("it has no squares")
-}
-
-fn places_of(squares: Set<Square>) -> List<Place> {
-  squares.map(square => (square.row, square.column)).sorted()
-}
 
 // Returns the number of solutions, after comparing each with the model's.
 fn count_checked(places: [Place]) -> Int {
@@ -16,7 +9,7 @@ fn count_checked(places: [Place]) -> Int {
   expected = model.all_solutions(places_of(shape.squares))
   solutions = solve(shape, 10_000)
   expect solutions.is_complete
-  expect solutions.cuts.map(cut => places_of(cut.piece.squares)).sorted() == expected
+  expect solutions.cuts.map(cut => piece_of(cut)).sorted() == expected
   expect (solve(shape, 1).unique() is not none) == (expected.size == 1)
   expected.size
 }
@@ -89,7 +82,7 @@ test "twins of twelve squares agree with the model" {
     (first, second) = hidden_twins(seed, Movement { turn, down, right }, 12)
     if first == second { continue }
     shape = shape_of(first + second)
-    expect solve(shape, 10_000).cuts.map(cut => places_of(cut.piece.squares)).sorted()
+    expect solve(shape, 10_000).cuts.map(cut => piece_of(cut)).sorted()
       == model.solutions_by_growing(places_of(shape.squares))
   }
 }
@@ -102,7 +95,7 @@ test "the solutions of larger twins are twins" (seed: Int, turn: Turn, down: Shi
   expect 1 <= cuts.size <= 5
   for cut in cuts {
     rest = shape.squares.difference(cut.piece.squares)
-    expect model.are_twins(places_of(cut.piece.squares), places_of(rest))
+    expect model.are_twins(piece_of(cut), places_of(rest))
   }
 }
 
