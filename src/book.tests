@@ -6,20 +6,13 @@ import ./model { Place }
 import ./movement { Turn }
 import ./report
 
-// Returns why the model would refuse a shape, in the ticket's words.
+// Returns why the model would refuse a shape, in the words that `book` prints.
 fn reason_by_model(entry: Entry, earlier: [Entry], avoided: [Entry]) -> Text? {
   places = model.places_in(entry.shape.drawing())
   solutions = model.all_solutions(places)
   if solutions.is_empty() { return "no solution" }
   if solutions.size > 1 { return "several solutions" }
-
-  edges = model.seam(places, solutions[0])
-  if model.is_symmetric(places) { return "obvious cut: symmetric" }
-  if 3 * model.most_in_line(edges) > 2 * edges.size { return "obvious cut: straight" }
-  if F64(edges.size) < F64(places.size).sqrt() { return "obvious cut: neck" }
-  if model.is_halving(places, solutions[0]) { return "obvious cut: halving" }
-  if model.fewest_off_staircase(edges) == 0 { return "obvious cut: diagonal" }
-
+  if model.first_obvious_rule(places, solutions[0]) is some(rule) { return "obvious cut: {rule}" }
   if first_same(places, avoided) is some(place) { return "published at {place}" }
   if first_same(places, earlier) is some(place) { return "repeats {place}" }
   none

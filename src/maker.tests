@@ -10,17 +10,7 @@ test "by the model, each puzzle is new and has one solution, which isn't obvious
     first = piece_of(puzzle.cut)
     expect places.size == size and model.is_in_one_piece(places)
     expect model.all_solutions(places) == [first]
-
-    edges = model.seam(places, first)
-    expect edges.size >= 4
-    for (y, x) in edges {
-      // An odd number is on a line of the grid.
-      in_line = edges.count(edge => if y % 2 == 1 { edge.0 == y } else { edge.1 == x })
-      expect 3 * in_line <= 2 * edges.size
-    }
-
-    expect Set.of(model.layouts(places)).size == 8
-
+    expect not model.is_obvious(places, first)
     expect not earlier.any(other => model.have_same_shape(other, places))
     earlier.push(places)
   }

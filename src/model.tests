@@ -1,5 +1,6 @@
-// A slow and obvious solver, written from the spec's words. It tries every way to color the
-// squares, and shares no code with the real one.
+// A slow, plain model of the program, written from the words of SPEC.md and README.md. It solves
+// shapes, finds holes, obvious cuts and near copies, and counts guesses. It shares no code with the
+// program, so that one slip can't change both.
 
 // A row and a column.
 pub type Place = (Int, Int)
@@ -15,7 +16,8 @@ pub fn places_in(drawing: Str) -> List<Place> {
   places
 }
 
-// Returns each solution as its piece that has the first place, all in sorted order.
+// Tries every way to color the places. Returns each solution as its piece that has the first place,
+// all in sorted order.
 pub fn all_solutions(places: [Place]) -> List<List<Place>> {
   var solutions = List<List<Place>>()
   for colors in 1..(1 << places.size) by 2 {
@@ -192,13 +194,19 @@ pub fn fewest_off_staircase(edges: [Place]) -> Int {
   (rising + falling).min() else 0
 }
 
-pub fn is_obvious(places: [Place], first: [Place]) -> Bool {
+// Returns the name of the first of the README's five rules that makes a cut obvious.
+pub fn first_obvious_rule(places: [Place], first: [Place]) -> Text? {
   edges = seam(places, first)
-  is_symmetric(places)
-    or F64(most_in_line(edges)) > F64(2 * edges.size) / 3.0
-    or F64(edges.size) < F64(places.size).sqrt()
-    or is_halving(places, first)
-    or fewest_off_staircase(edges) == 0
+  if is_symmetric(places) { return "symmetric" }
+  if F64(most_in_line(edges)) > F64(2 * edges.size) / 3.0 { return "straight" }
+  if F64(edges.size) < F64(places.size).sqrt() { return "neck" }
+  if is_halving(places, first) { return "halving" }
+  if fewest_off_staircase(edges) == 0 { return "diagonal" }
+  none
+}
+
+pub fn is_obvious(places: [Place], first: [Place]) -> Bool {
+  first_obvious_rule(places, first) is not none
 }
 
 // Returns each of the eight ways to turn a place, always in the same order.
