@@ -11,26 +11,26 @@ fn judge(drawing: Str) -> Giveaway? {
   giveaway(shape, solver.solve(shape, 1).unique() else panic("it should have one solution"))
 }
 
-test "a mirror gives the cut away" { expect judge("####\n.##.") == :symmetric_shape }
+test "a mirror gives the cut away" { expect judge("####\n.##.") == :symmetric }
 
-test "a half turn gives the cut away" { expect judge("###..\n..###") == :symmetric_shape }
+test "a half turn gives the cut away" { expect judge("###..\n..###") == :symmetric }
 
 test "a straight cut is obvious, however long" {
-  expect judge("#.....\n#####.\n.#####\n.#....") == :straight_cut
+  expect judge("#.....\n#####.\n.#####\n.#....") == :straight
 }
 
 test "a straight cut with a small jog is obvious" {
-  expect judge("##.\n".repeat(7) + ".##") == :straight_cut
+  expect judge("##.\n".repeat(7) + ".##") == :straight
 }
 
 test "a bent cut through a narrow neck is obvious" {
-  expect judge("#####\n.#.##\n....#\n....#") == :short_cut
+  expect judge("#####\n.#.##\n....#\n....#") == :neck
 }
 
 test "pieces that don't touch have a neck, unless the shape is symmetric" {
-  expect judge("##...\n#..##\n...#.") == :short_cut
-  expect judge("##\n#\n.\n##\n#") == :short_cut
-  expect judge("##.##") == :symmetric_shape
+  expect judge("##...\n#..##\n...#.") == :neck
+  expect judge("##\n#\n.\n##\n#") == :neck
+  expect judge("##.##") == :symmetric
 }
 
 test "a long, bent cut of an irregular shape isn't obvious" {
@@ -38,32 +38,32 @@ test "a long, bent cut of an irregular shape isn't obvious" {
 }
 
 test "of 24 squares, a cut of 4 edges is a neck and one of 5 isn't" {
-  expect judge("#####\n.#####\n..####\n...#####\n..#####") == :short_cut
+  expect judge("#####\n.#####\n..####\n...#####\n..#####") == :neck
   expect judge("....#\n...###\n...####\n..#######\n.######\n###") is none
 }
 
 test "a cut of 6 edges is a neck of 38 squares, but not of exactly 36" {
-  expect judge("..###\n#######\n.########\n.#######\n.###.###\n.#.#.###\n.....#.#") == :short_cut
+  expect judge("..###\n#######\n.########\n.#######\n.###.###\n.#.#.###\n.....#.#") == :neck
   expect judge(".....##\n.#.######\n.#######\n########\n#######\n.###..#\n.#") is none
 }
 
 test "5 edges of 7 on one line are straight, but exactly two thirds aren't" {
-  expect judge("##\n##\n######\n######\n####\n" + "...#\n".repeat(4)) == :straight_cut
+  expect judge("##\n##\n######\n######\n####\n" + "...#\n".repeat(4)) == :straight
   expect judge("##\n########\n########\n##....##\n......##") is none
 }
 
 test "halving every row gives the cut away, even across gaps" {
-  expect judge(".####\n..####\n.####\n.####\n####\n####") == :halving_cut
-  expect judge("..#..#\n.######\n.######\n######\n######\n#.##.#") == :halving_cut
+  expect judge(".####\n..####\n.####\n.####\n####\n####") == :halving
+  expect judge("..#..#\n.######\n.######\n######\n######\n#.##.#") == :halving
 }
 
 test "halving 5 rows of 7 is obvious, but 4 columns of 6 aren't" {
-  expect judge(".##\n.####\n.####\n####\n.####\n.####\n...##") == :halving_cut
+  expect judge(".##\n.####\n.####\n####\n.####\n.####\n...##") == :halving
   expect judge("....##\n.#.##\n####\n####\n.####\n..####\n..##\n..#") is none
 }
 
 test "a staircase is obvious, slanting either way, but not with one edge elsewhere" {
-  expect judge("...#\n#####\n#####\n######\n#####\n.####\n.####") == :diagonal_cut
+  expect judge("...#\n#####\n#####\n######\n#####\n.####\n.####") == :diagonal
   expect judge("...#\n...#\n..##\n.#####\n######\n#####\n####") is none
 }
 
@@ -72,7 +72,7 @@ test "a row is halved if it reads like AABB or BBAA" {
   cut = solver.solve(domino, 1).unique() else panic("a domino has one solution")
   rows = ["AB", "BA", "AABB", "BBBAAA", "", "A", "AA", "AAB", "ABB", "AAAB", "ABBA", "ABAB"]
   halved = rows.filter(row => {
-    halves(cut, row.bytes.map(letter => Square { row: 0, column: Int(letter == 'B') }))
+    is_halved(row.bytes.map(letter => Square { row: 0, column: Int(letter == 'B') }), cut)
   })
 
   expect halved == ["AB", "BA", "AABB", "BBBAAA"]
@@ -90,7 +90,7 @@ test "the model finds the same cuts obvious, at ordinary sizes" {
     expect (verdict is not none) == model.is_obvious(places, first)
 
     length = model.seam(places, first).size
-    if verdict == :short_cut and (length + 1).pow(2) >= size { necks += 1 }
+    if verdict == :neck and (length + 1).pow(2) >= size { necks += 1 }
     if verdict is none and (length - 1).pow(2) < size { narrowly_kept += 1 }
   }
 

@@ -6,12 +6,13 @@ import ./grading { Grade }
 import ./grid { Square }
 import ./movement { Movement }
 import ./obvious { Giveaway }
+import ./obvious_rules { is_obvious }
 import ./shape { Shape }
 import ./solver
 
 pub type Puzzle { pub readonly shape: Shape, pub readonly cut: Cut, pub readonly guesses: Int }
   claim solver.is_only_solution(@shape, @cut)
-  claim not obvious.is_obvious(@shape, @cut)
+  claim not is_obvious(@shape, @cut)
 
 // Why a shape isn't a puzzle.
 pub type Flaw = no_solution | several_solutions | obvious_cut(Giveaway)
@@ -29,7 +30,7 @@ pub spec fn Flaw.is_true_of(self, shape: Shape) -> Bool {
       }
     }
     :obvious_cut(_) => any cut: Cut {
-      solver.is_only_solution(shape, cut) and obvious.is_obvious(shape, cut)
+      solver.is_only_solution(shape, cut) and is_obvious(shape, cut)
     }
   }
 }
@@ -37,7 +38,7 @@ pub spec fn Flaw.is_true_of(self, shape: Shape) -> Bool {
 // Returns the shape's only cut, if it isn't obvious. Otherwise it fails with the first flaw.
 pub fn fair_cut(shape: Shape) -> Cut {
   claim if succeeds {
-    solver.is_only_solution(shape, result) and not obvious.is_obvious(shape, result)
+    solver.is_only_solution(shape, result) and not is_obvious(shape, result)
   }
 
   claim if fails Flaw(flaw) { flaw.is_true_of(shape) }
@@ -50,7 +51,7 @@ pub fn fair_cut(shape: Shape) -> Cut {
 }
 
 pub fn Puzzle.new(shape: Shape, cut: Cut) -> Puzzle {
-  proved require solver.is_only_solution(shape, cut) and not obvious.is_obvious(shape, cut)
+  proved require solver.is_only_solution(shape, cut) and not is_obvious(shape, cut)
   claim identical(result.shape, shape) and result.guesses == grading.count_guesses(shape)
 
   Puzzle { shape, cut, guesses: grading.count_guesses(shape) }

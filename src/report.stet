@@ -4,7 +4,6 @@ import ./cut { Cut }
 import ./grading
 import ./hints
 import ./movement { Turn }
-import ./obvious { Giveaway }
 import ./picture
 import ./puzzle { Puzzle }
 import ./shape { Shape }
@@ -46,20 +45,12 @@ pub fn of_unfit(unfit: Unfit) -> Text {
   reason = match unfit.reason {
     :flawed(:no_solution) => "no solution"
     :flawed(:several_solutions) => "several solutions"
-    :flawed(:obvious_cut(giveaway)) => "obvious cut: {rule_name(giveaway)}"
+    :flawed(:obvious_cut(giveaway)) => "obvious cut: {giveaway.name}"
     :published(first) => "published at {first.place()}"
     :repeats(first) => "repeats {first.place()}"
   }
 
   "{unfit.entry.place()}: {reason}"
-}
-
-table rule_name(giveaway: Giveaway) -> Str {
-  :symmetric_shape => "symmetric"
-  :straight_cut    => "straight"
-  :short_cut       => "neck"
-  :halving_cut     => "halving"
-  :diagonal_cut    => "diagonal"
 }
 
 fn verdict(solutions: Solutions) -> Text {
