@@ -4,7 +4,7 @@ import ./cut { Cut }
 import ./cut_set { have_same_squares }
 import ./grid { Square }
 import ./movement { Movement, Turn }
-import ./obvious_rules as rules { is_parted }
+import ./obvious_rules as rules { Slant, is_parted }
 import ./shape { Shape, turn_settles_shift }
 
 part proofs/obvious
@@ -37,7 +37,7 @@ pub fn giveaway(shape: Shape, cut: Cut) -> Giveaway? {
     :neck
   } else if is_halving(shape, cut) {
     :halving
-  } else if is_diagonal(shape, cut, true) or is_diagonal(shape, cut, false) {
+  } else if is_diagonal(shape, cut) {
     :diagonal
   } else {
     none
@@ -115,20 +115,30 @@ fn is_halved(line: [Square], cut: Cut) -> Bool {
     and line[half..].all(square => cut.piece.has(square) != starts_in_a)
 }
 
-// A diagonal cut is a plain staircase: the squares along it are all on two neighboring diagonals.
-fn is_diagonal(shape: Shape, cut: Cut, is_rising: Bool) -> Bool {
-  claim result == rules.is_diagonal(shape, cut, is_rising)
+// A diagonal cut is a plain staircase, slanting either way.
+fn is_diagonal(shape: Shape, cut: Cut) -> Bool {
+  claim result == rules.is_diagonal(shape, cut)
+
+  follows_slant(shape, cut, :rising) or follows_slant(shape, cut, :falling)
+}
+
+// Whether the squares along the cut are all on two neighboring diagonals.
+fn follows_slant(shape: Shape, cut: Cut, slant: Slant) -> Bool {
+  claim result == rules.follows_slant(shape, cut, slant)
 
   along = shape.squares.keys().filter(square => is_beside_cut(shape, cut, square))
-  diagonals = along.map(square => diagonal_of(square, is_rising))
+  diagonals = along.map(square => diagonal_of(square, slant))
   first = diagonals.min() else 0  // If the cut has no edges, any diagonal will do.
   fits = diagonals.all(diagonal => diagonal <= first + 1)
-  prove if fits { rules.lies_between(shape, cut, is_rising, first) }
+  prove if fits { rules.lies_between(shape, cut, slant, first) }
   fits
 }
 
-fn diagonal_of(square: Square, is_rising: Bool) -> Int {
-  if is_rising { square.row + square.column } else { square.row - square.column }
+fn diagonal_of(square: Square, slant: Slant) -> Int {
+  match slant {
+    :rising => square.row + square.column
+    :falling => square.row - square.column
+  }
 }
 
 fn is_beside_cut(shape: Shape, cut: Cut, square: Square) -> Bool {

@@ -77,27 +77,37 @@ pub spec fn meet_at_cut(cut: Cut, one: Square, other: Square) -> Bool {
   one.touches(other) and cut.piece.squares.has(one) != cut.piece.squares.has(other)
 }
 
-// Whether a square is on this diagonal or the next. Row plus column stays the same along a rising
-// diagonal, and row minus column along a falling one.
-pub spec fn is_on_diagonals(square: Square, is_rising: Bool, first: Int) -> Bool {
-  diagonal = if is_rising { square.row + square.column } else { square.row - square.column }
+// Row plus column stays the same along a rising diagonal, and row minus column along a falling one.
+pub type Slant = rising | falling
+
+// Whether a square is on this diagonal or the next.
+pub spec fn is_on_diagonals(square: Square, slant: Slant, first: Int) -> Bool {
+  diagonal = match slant {
+    :rising => square.row + square.column
+    :falling => square.row - square.column
+  }
+
   diagonal == first or diagonal == first + 1
 }
 
 // Whether every edge of the cut lies between this diagonal and the next.
-pub spec fn lies_between(shape: Shape, cut: Cut, is_rising: Bool, first: Int) -> Bool {
+pub spec fn lies_between(shape: Shape, cut: Cut, slant: Slant, first: Int) -> Bool {
   every one in shape.squares {
     every other in shape.squares {
       if meet_at_cut(cut, one, other) {
-        is_on_diagonals(one, is_rising, first) and is_on_diagonals(other, is_rising, first)
+        is_on_diagonals(one, slant, first) and is_on_diagonals(other, slant, first)
       }
     }
   }
 }
 
-pub spec fn is_diagonal(shape: Shape, cut: Cut, is_rising: Bool) -> Bool {
+pub spec fn follows_slant(shape: Shape, cut: Cut, slant: Slant) -> Bool {
   opaque
-  any first: Int { lies_between(shape, cut, is_rising, first) }
+  any first: Int { lies_between(shape, cut, slant, first) }
+}
+
+pub spec fn is_diagonal(shape: Shape, cut: Cut) -> Bool {
+  follows_slant(shape, cut, :rising) or follows_slant(shape, cut, :falling)
 }
 
 pub spec fn is_obvious(shape: Shape, cut: Cut) -> Bool {
@@ -106,6 +116,5 @@ pub spec fn is_obvious(shape: Shape, cut: Cut) -> Bool {
     or is_straight(shape, cut)
     or is_neck(shape, cut)
     or is_halving(shape, cut)
-    or is_diagonal(shape, cut, true)
-    or is_diagonal(shape, cut, false)
+    or is_diagonal(shape, cut)
 }
