@@ -3,7 +3,8 @@ import random
 import ./catalog { Catalog }
 import ./grading { Grade }
 import ./grower
-import ./near_copy { are_near_copies, is_near_copy }
+import ./near_copy { are_near_copies }
+import ./near_copy_rules
 import ./puzzle { Puzzle, has_no_repeats, has_none_of }
 import ./shape { Shape }
 
@@ -12,7 +13,7 @@ pub type SquareCount = Int where it >= 8 and it % 2 == 0
 
 spec fn has_no_near_copies(puzzles: [Puzzle]) -> Bool {
   every one in puzzles {
-    every other in puzzles { not are_near_copies(one, other) }
+    every other in puzzles { not near_copy_rules.are_near_copies(one, other) }
   }
 }
 
@@ -92,7 +93,7 @@ fn search(
 
   claim if succeeds {
     every puzzle in result {
-      every earlier in booklet { not are_near_copies(puzzle, earlier) }
+      every earlier in booklet { not near_copy_rules.are_near_copies(puzzle, earlier) }
     }
   }
 
@@ -115,7 +116,7 @@ fn search(
     // A puzzle that's left out here counts as found, so that a long list or booklet never ends the
     // search early.
     misses = 0
-    if excluded.has(shape) or booklet.any(earlier => is_near_copy(puzzle, earlier)) { continue }
+    if excluded.has(shape) or booklet.any(earlier => are_near_copies(puzzle, earlier)) { continue }
     puzzles.push(puzzle)
   }
 

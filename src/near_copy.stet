@@ -1,47 +1,22 @@
-// Two puzzles of different sizes are near copies if solving one would give the other away.
+// Two puzzles of different sizes are near copies if solving one would give the other away. Each
+// rule's code has the rule's own name, so `nests` is the code for `rules.nests`.
 import ./grid { Square }
 import ./movement { Movement, Turn }
+import ./near_copy_rules as rules { Pairing, nests_either_way }
 import ./puzzle { Puzzle }
 import ./shape { Shape, fits_frame }
 
 part proofs/near_copy
 
-// Whether the movement lays piece A inside the larger puzzle's A, and B inside its B. If the pieces
-// are exchanged, it's A inside B, and B inside A.
-pub spec fn nests_by(small: Puzzle, large: Puzzle, movement: Movement, is_exchanged: Bool) -> Bool {
-  every from in small.shape.squares {
-    any to in large.shape.squares {
-      movement.carries(from, to)
-        and is_exchanged == (small.cut.piece.squares.has(from) != large.cut.piece.squares.has(to))
-    }
-  }
-}
+// Either may be the larger.
+pub fn are_near_copies(one: Puzzle, other: Puzzle) -> Bool {
+  claim result == rules.are_near_copies(one, other)
 
-pub spec fn nests_either_way(small: Puzzle, large: Puzzle, movement: Movement) -> Bool {
-  opaque
-  nests_by(small, large, movement, false) or nests_by(small, large, movement, true)
-}
-
-pub spec fn is_smaller_copy(small: Puzzle, large: Puzzle) -> Bool {
-  opaque
-  small.shape.squares.size < large.shape.squares.size
-    and 4 * small.shape.squares.size >= 3 * large.shape.squares.size
-    and any movement: Movement { nests_either_way(small, large, movement) }
-}
-
-pub spec fn are_near_copies(one: Puzzle, other: Puzzle) -> Bool {
   is_smaller_copy(one, other) or is_smaller_copy(other, one)
 }
 
-// Either may be the larger.
-pub fn is_near_copy(one: Puzzle, other: Puzzle) -> Bool {
-  claim result == are_near_copies(one, other)
-
-  fills_most_of(one, other) or fills_most_of(other, one)
-}
-
-fn fills_most_of(small: Puzzle, large: Puzzle) -> Bool {
-  claim result == is_smaller_copy(small, large)
+fn is_smaller_copy(small: Puzzle, large: Puzzle) -> Bool {
+  claim result == rules.is_smaller_copy(small, large)
 
   small.shape.size() < large.shape.size()
     and 4 * small.shape.size() >= 3 * large.shape.size()
@@ -77,18 +52,21 @@ fn can_slide_into(small: Puzzle, large: Puzzle, turn: Turn) -> Bool {
       }
 
       movement = Movement { turn, down, right }
-      if nests(small, large, movement, false) or nests(small, large, movement, true) { return true }
+      if nests(small, large, movement, :a_in_a) or nests(small, large, movement, :a_in_b) {
+        return true
+      }
     }
   }
 
   false
 }
 
-fn nests(small: Puzzle, large: Puzzle, movement: Movement, is_exchanged: Bool) -> Bool {
-  claim result == nests_by(small, large, movement, is_exchanged)
+fn nests(small: Puzzle, large: Puzzle, movement: Movement, pairing: Pairing) -> Bool {
+  claim result == rules.nests(small, large, movement, pairing)
 
   small.shape.squares.all(from => {
     to = movement.apply(from)
-    large.shape.has(to) and is_exchanged == (small.cut.piece.has(from) != large.cut.piece.has(to))
+    large.shape.has(to)
+      and (pairing == :a_in_b) == (small.cut.piece.has(from) != large.cut.piece.has(to))
   })
 }

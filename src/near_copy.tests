@@ -17,7 +17,8 @@ test "the model finds the same near copies, any way up, and whichever is given f
       (inner, outer) = (pieces_of(small), pieces_of(large))
       expected = model.are_near_copies(inner, outer)
       for other in copies {
-        expect is_near_copy(other, large) == expected and is_near_copy(large, other) == expected
+        expect are_near_copies(other, large) == expected
+          and are_near_copies(large, other) == expected
       }
 
       spare = 4 * small.shape.size() - 3 * large.shape.size()
