@@ -73,15 +73,15 @@ BookList is cli.Cli { own as "FILES", avoid as "--avoid FILE" }
 HintOptions is cli.Cli { level as "--level N" }
 SolveOptions is cli.Cli { max as "--max N" }
 
-// Why a command ended without its answer.
-type Failure { exit_code: u8, message: Text }
+// How a command ends if it doesn't succeed. Each message is a line on standard error.
+type Failure { exit_code: u8, messages: List<Text> }
 
-fn no_answer(message: Str) -> Failure { Failure { exit_code: 1, message } }
+fn no_answer(take messages: List<Text>) -> Failure { Failure { exit_code: 1, messages } }
 
-fn bad_input(message: Str) -> Failure { Failure { exit_code: 2, message } }
+fn bad_input(message: Str) -> Failure { Failure { exit_code: 2, messages: [message] } }
 
 fn lost_output(reason: Str) -> Failure {
-  Failure { exit_code: 3, message: "the output is incomplete: {reason}" }
+  Failure { exit_code: 3, messages: ["the output is incomplete: {reason}"] }
 }
 
 // Reads standard input if there's no path.
@@ -129,15 +129,13 @@ fn print(text: Str) {
   io.with_stdout(add => add(text)) catch error { fail lost_output("{error}") }
 }
 
-fn complain(message: Str) { Log.line("twins: {system.unquoted_line(message)}") }
-
 fn name_seed(seed: Int) {
   if Stderr.write("twins: seed {seed}\n") is :failed(_) {
     fail lost_output("seed {seed} couldn't be written")
   }
 }
 
-fn make(options: MakeOptions) -> u8 {
+fn make(options: MakeOptions) {
   listed = read_avoided(options.avoid)
   refuse_damage(listed)
   avoided = listed.map(entry => entry.shape)
@@ -147,15 +145,14 @@ fn make(options: MakeOptions) -> u8 {
     wanted = options.count.with_noun("puzzle", "puzzles")
     of_size = if sizes.size > 1 { " of {gave_up.size} squares" } else { "" }
     progress = "found {gave_up.made} of {wanted}{of_size} with seed {seed}"
-    fail no_answer(
-      "{progress}, then none in {maker.patience} tries: try another size, grade or count"
-    )
+    fail no_answer([
+      "{progress}, then none in {maker.patience} tries: try another size, grade or count",
+    ])
   }
 
   // The seed goes first, so that shapes are never out without it, even if printing is cut short.
   if options.bare and options.seed is none { name_seed(seed) }
   print(if options.bare { report.drawings(puzzles) } else { report.booklet(seed, puzzles) })
-  0
 }
 
 // Returns the book's own lists, and the avoided ones. A shell turns `--avoid pub-*.txt` into one
@@ -176,8 +173,7 @@ fn separate(lists: [BookList]) -> (List<cli.FileOrDash>, List<cli.File>) {
   (own, avoided)
 }
 
-// Returns the exit code, which is 1 if any shape is unfit.
-fn make_book(options: BookOptions) -> u8 {
+fn make_book(options: BookOptions) {
   (files, avoided_files) = separate(options.lists)
   avoided = read_avoided(avoided_files)
   entries = if files.is_empty() {
@@ -192,35 +188,33 @@ fn make_book(options: BookOptions) -> u8 {
 
   refuse_damage(avoided)
   var puzzles = book.compile(entries, avoided) catch refusal {
-    for unfit in refusal.unfit { complain(report.of_unfit(unfit)) }
-    return 1
+    fail no_answer(refusal.unfit.map(unfit => report.of_unfit(unfit)))
   }
 
   if options.sort { book.sort(edit puzzles) }
   print(if options.bare { report.drawings(puzzles) } else { report.booklet(none, puzzles) })
-  0
 }
 
-// Returns the exit code, which is 1 if the shape can't be cut.
-fn solve(shape: Shape, options: SolveOptions) -> u8 {
+fn solve(shape: Shape, options: SolveOptions) {
   solutions = solver.solve(shape, options.max)
   print(report.of_solutions(shape, solutions))
-  if solutions.cuts.is_empty() { 1 } else { 0 }
+
+  // The report has already said that there's no solution, so this needs no message.
+  if solutions.cuts.is_empty() { fail no_answer([]) }
 }
 
-fn hint(shape: Shape, options: HintOptions) -> u8 {
+fn hint(shape: Shape, options: HintOptions) {
   solutions = solver.solve(shape, 1)
   if solutions.cuts.is_empty() {
-    fail no_answer("the shape has no solution, so there are no hints")
+    fail no_answer(["the shape has no solution, so there are no hints"])
   }
 
   cut = solutions.unique()
-    else fail no_answer("the shape has several solutions, and hints need it to have one")
+    else fail no_answer(["the shape has several solutions, and hints need it to have one"])
   print(hints.up_to(options.level, shape, cut))
-  0
 }
 
-fn run(command: Command) -> u8 {
+fn run(command: Command) {
   match command {
     :make(options) => make(options)
     :book(options) => make_book(options)
@@ -232,7 +226,9 @@ fn run(command: Command) -> u8 {
 fn main() -> u8 {
   command = cli.read<Command>("twins") catch error { return cli.report(error) }
   run(command) catch failure {
-    complain(failure.message)
-    failure.exit_code
+    for message in failure.messages { Log.line("twins: {system.unquoted_line(message)}") }
+    return failure.exit_code
   }
+
+  0
 }
