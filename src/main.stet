@@ -142,12 +142,8 @@ fn make(options: MakeOptions) {
   seed = options.seed else Random.below(1_000_000_000)
   sizes = options.squares.sizes
   puzzles = maker.make(seed, sizes, options.grade, options.count, avoided) catch gave_up {
-    wanted = options.count.with_noun("puzzle", "puzzles")
-    of_size = if sizes.size > 1 { " of {gave_up.size} squares" } else { "" }
-    progress = "found {gave_up.made} of {wanted}{of_size} with seed {seed}"
-    fail no_answer([
-      "{progress}, then none in {maker.patience} tries: try another size, grade or count",
-    ])
+    size: Int? = if sizes.size > 1 { gave_up.size } else { none }
+    fail no_answer([report.of_giving_up(gave_up.made, options.count, size, seed, maker.patience)])
   }
 
   // The seed goes first, so that shapes are never out without it, even if printing is cut short.

@@ -1,4 +1,5 @@
-// The words that the commands print.
+// Puts solutions, booklets, unfit shapes and a search that gave up into words. Hints are worded in
+// hints.stet, and what's wrong with a command's input in main.stet.
 import ./book { Unfit }
 import ./cut { Cut }
 import ./grading
@@ -39,6 +40,13 @@ pub fn booklet(seed: Int?, puzzles: [Puzzle]) -> Text {
 // that appending runs to one file never joins two shapes.
 pub fn drawings(puzzles: [Puzzle]) -> Text {
   puzzles.map(puzzle => "{puzzle.shape.drawing()}\n").join("")
+}
+
+// There's no size if only one was asked for.
+pub fn of_giving_up(found: Int, wanted: Int, size: Int?, seed: Int, misses: Int) -> Text {
+  of_size = if size is some(squares) { " of {squares} squares" } else { "" }
+  progress = "found {found} of {wanted.with_noun("puzzle", "puzzles")}{of_size} with seed {seed}"
+  "{progress}, then none in {misses} tries: try another size, grade or count"
 }
 
 pub fn of_unfit(unfit: Unfit) -> Text {
