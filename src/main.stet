@@ -6,6 +6,7 @@ import ./book
 import ./grading { Grade }
 import ./hints
 import ./maker
+import ./puzzle { Puzzle }
 import ./report
 import ./shape { Shape }
 import ./shape_list { Entry }
@@ -125,8 +126,31 @@ fn refuse_damage(avoided: [Entry]) {
   }
 }
 
+// The lists that a command names. Only a book has lists of its own, among which `none` stands for
+// standard input.
+data ListFiles { own: List<cli.File?> = [], avoided: List<cli.File> = [] }
+
+data Lists { own: List<Entry>, avoided: List<Entry> }
+
+// Damage is looked for last, so that any other bad input is reported ahead of it.
+fn read_lists(files: ListFiles) -> Lists {
+  avoided = read_avoided(files.avoided)
+  own = files.own.flat_map(file => read_list(file))
+  if own.is_empty() and not files.own.is_empty() {
+    fail bad_input("there are no shapes for the book: write # for each square")
+  }
+
+  refuse_damage(avoided)
+  Lists { own, avoided }
+}
+
 fn print(text: Str) {
   io.with_stdout(add => add(text)) catch error { fail lost_output("{error}") }
+}
+
+// There's no seed if the shapes were chosen.
+fn print_puzzles(puzzles: [Puzzle], seed: Int?, is_bare: Bool) {
+  print(if is_bare { report.drawings(puzzles) } else { report.booklet(seed, puzzles) })
 }
 
 fn name_seed(seed: Int) {
@@ -136,9 +160,8 @@ fn name_seed(seed: Int) {
 }
 
 fn make(options: MakeOptions) {
-  listed = read_avoided(options.avoid)
-  refuse_damage(listed)
-  avoided = listed.map(entry => entry.shape)
+  lists = read_lists(ListFiles { avoided: options.avoid })
+  avoided = lists.avoided.map(entry => entry.shape)
   seed = options.seed else Random.below(1_000_000_000)
   sizes = options.squares.sizes
   puzzles = maker.make(seed, sizes, options.grade, options.count, avoided) catch gave_up {
@@ -148,17 +171,17 @@ fn make(options: MakeOptions) {
 
   // The seed goes first, so that shapes are never out without it, even if printing is cut short.
   if options.bare and options.seed is none { name_seed(seed) }
-  print(if options.bare { report.drawings(puzzles) } else { report.booklet(seed, puzzles) })
+  print_puzzles(puzzles, seed, options.bare)
 }
 
-// Returns the book's own lists, and the avoided ones. A shell turns `--avoid pub-*.txt` into one
-// avoided list and some operands, so an operand there may well be a published list.
-fn separate(lists: [BookList]) -> (List<cli.FileOrDash>, List<cli.File>) {
-  var own = List<cli.FileOrDash>(), avoided = List<cli.File>()
+// A shell turns `--avoid pub-*.txt` into one avoided list and some operands, so an operand there
+// may well be a published list, and is refused.
+fn separate_own_from_avoided(lists: [BookList]) -> ListFiles {
+  var files = ListFiles {}
   for list in lists {
     match list {
-      :avoid(file) => avoided.push(file)
-      :own(file) if avoided.is_empty() => own.push(file)
+      :avoid(file) => files.avoided.push(file)
+      :own(file) if files.avoided.is_empty() => files.own.push(file.file())
       :own(file) => {
         advice = "put the book's own lists first, and give each avoided list its own --avoid"
         fail bad_input("{file.text()} comes after --avoid: {advice}")
@@ -166,29 +189,19 @@ fn separate(lists: [BookList]) -> (List<cli.FileOrDash>, List<cli.File>) {
     }
   }
 
-  (own, avoided)
+  // A book that names no list of its own reads standard input.
+  if files.own.is_empty() { files.own.push(none) }
+  files
 }
 
 fn make_book(options: BookOptions) {
-  (files, avoided_files) = separate(options.lists)
-  avoided = read_avoided(avoided_files)
-  entries = if files.is_empty() {
-    read_list(none)
-  } else {
-    files.flat_map(file => read_list(file.file()))
-  }
-
-  if entries.is_empty() {
-    fail bad_input("there are no shapes for the book: write # for each square")
-  }
-
-  refuse_damage(avoided)
-  var puzzles = book.compile(entries, avoided) catch refusal {
+  lists = read_lists(separate_own_from_avoided(options.lists))
+  var puzzles = book.compile(lists.own, lists.avoided) catch refusal {
     fail no_answer(refusal.unfit.map(unfit => report.of_unfit(unfit)))
   }
 
   if options.sort { book.sort(edit puzzles) }
-  print(if options.bare { report.drawings(puzzles) } else { report.booklet(none, puzzles) })
+  print_puzzles(puzzles, none, options.bare)
 }
 
 fn solve(shape: Shape, options: SolveOptions) {
