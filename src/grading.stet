@@ -19,24 +19,25 @@ pub table grade_for(guesses: Int) -> Grade {
 
 // The guesses of someone who follows every false lead, and then the right one. A movement and its
 // reverse are the same guess.
-pub fn count_guesses(shape: Shape) -> Int { count_within(shape, :hard) }
+pub fn count_guesses(shape: Shape) -> Int { count_within(shape, none) }
 
 // This is much quicker than counting the guesses of a large shape, which may have thousands.
 pub fn is_harder_than(shape: Shape, grade: Grade) -> Bool {
+  // Nothing is harder than hard, so that needs no count.
   grade != :hard and are_too_many(count_within(shape, grade), grade)
 }
 
 fn are_too_many(guesses: Int, grade: Grade) -> Bool { Int(grade_for(guesses)) > Int(grade) }
 
-// Counts the guesses, but stops as soon as they're too many for the grade.
-fn count_within(shape: Shape, grade: Grade) -> Int {
+// Counts the guesses. Given a grade as a limit, it stops as soon as they're too many for it.
+fn count_within(shape: Shape, limit: Grade?) -> Int {
   var leads = Set<Movement>()
   for turn in Turn.all {
     for movement in candidates(shape, turn) {
       if leads.has(movement.reverse()) { continue }
       size = largest_piece(shape, movement)
       if is_convincing(shape, size) and 2 * size < shape.size() { leads.add(movement) }
-      if are_too_many(leads.size + 1, grade) { return leads.size + 1 }
+      if limit is some(grade) and are_too_many(leads.size + 1, grade) { return leads.size + 1 }
     }
   }
 
