@@ -1,7 +1,7 @@
 // Hints for a puzzle, each of which gives away more than the last.
 import ./cut { Cut, divides, is_solution }
 import ./grid { Square }
-import ./movement { Movement, Turn }
+import ./movement { Movement }
 import ./picture
 import ./piece { is_connected }
 import ./shape { Shape }

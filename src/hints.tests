@@ -1,6 +1,7 @@
 import random
 import ./grower
 import ./model { Place }
+import ./movement { Turn }
 import ./solver
 
 // Returns the places that have this letter in the picture under the three hints.

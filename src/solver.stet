@@ -1,10 +1,10 @@
 // Solves a shape by trying every movement that could carry one piece onto the other.
-import ./cut { Cut, divides, is_solution, solution_avoids_twin }
+import ./cut { Cut, divides, is_solution }
 import ./cut_set { CutSet, are_different, have_same_squares, includes }
 import ./forced { forced_squares }
 import ./grid { Square }
 import ./movement { Movement, Turn }
-import ./piece { Piece, avoids_twin, is_stuck_at, spreading_fills }
+import ./piece { Piece, is_stuck_at, spreading_fills }
 import ./shape { Shape }
 import ./trading { cuts_by_trading }
 

@@ -11,7 +11,7 @@ import ./cut { Cut, divides, is_solution, solution_avoids_twin }
 import ./cut_set { CutSet, have_same_squares, includes }
 import ./grid { Square }
 import ./movement { Movement }
-import ./piece { Piece, avoids_twin, clashes, is_connected, is_stuck_at, spreading_fills }
+import ./piece { Piece, avoids_twin, is_connected, is_stuck_at, spreading_fills }
 import ./shape { Shape }
 
 part proofs/trading

@@ -44,13 +44,17 @@ expect_text err 'twins: seed '
 expect_exit 0 make --bare --count 20 --seed "$(sed -n 's/^twins: seed //p' err)"
 head -n 20 out | cmp - first
 
-# A large puzzle goes through all three commands.
+# A large puzzle goes through all four commands, and is found in a list.
 expect_exit 0 make --squares 1000 --seed 1 --bare
 mv out large
 expect_exit 0 solve large
 expect_text out 'Unique solution'
 expect_exit 0 hint --level 3 large
 expect_text out 'Hint 3'
+expect_exit 0 book --bare large
+cmp out large
+expect_exit 1 book large --avoid large
+expect_text err 'twins: large, line 1: published at large, line 1'
 
 expect_exit 0 make --count 200 --grade hard --seed 1
 [ "$(grep -c 'unique, hard' out)" = 200 ]
@@ -79,12 +83,6 @@ for grade in easy medium hard; do
 done
 
 expect_quick easy 1000 1 3
-
-# A large puzzle goes through book too, and is found in a list.
-expect_exit 0 book --bare large
-cmp out large
-expect_exit 1 book large --avoid large
-expect_text err 'twins: large, line 1: published at large, line 1'
 
 # A list that can't be read isn't taken for empty.
 mkdir drafts
