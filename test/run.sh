@@ -91,6 +91,16 @@ expect_text err 'drafts'
 expect_exit 2 book large - <&-
 expect_text err 'standard input'
 
+# The README's recipe for publishing works from nothing, and again for the next booklet.
+for _ in 1 2; do
+  touch published.txt
+  "$PROGRAM" make --count 12 --bare --avoid published.txt > picks.txt 2> err
+  "$PROGRAM" book picks.txt --avoid published.txt > booklet.txt
+  "$PROGRAM" book picks.txt --bare >> published.txt
+done
+expect_exit 0 book published.txt
+[ "$(grep -c ': unique, ' out)" = 24 ]
+
 # Runs can be appended to the list that they avoid.
 : > published
 for _ in 1 2 3; do "$PROGRAM" make --seed 1 --count 50 --bare --avoid published >> published; done
